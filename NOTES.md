@@ -1,0 +1,18 @@
+# Notes
+
+## Open questions
+- SPEC.md doesn't say what to give while the filter is still filling. Those readings would be too
+  low, so they're held back. An instrument that wants them would need a new setting.
+- SPEC.md doesn't say what happens when the correction overshoots the twenty bits. The weight stops
+  at the end of the scale, with no separate overload flag.
+
+## Rules that must always hold
+1. Every weight is exactly what the slow version gives, with moving sums too wide to overflow,
+   however long the stream has run.
+2. How I cut the stream into chunks never changes a reading.
+3. Settings that need wider registers than there are get refused at the start, and settings that
+   fit are never refused.
+4. A steady load reads as its true value, from the very first reading.
+5. A weight never wraps around: a full deck can't read as an empty one, nor an empty one as full.
+6. No stream crashes the filter or makes its memory grow, and a few hundred million bits take no
+   more than seconds.

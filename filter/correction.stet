@@ -1,0 +1,44 @@
+// Corrects the droop in the passband, and scales the result to twenty bits.
+//
+// At w radians a reading, n stages pass about 1 - n·w²/24 of a signal. The three taps
+// [-n, 24 + 2n, -n] / 24 pass about 1 + n·w²/24, which cancels that. They add up to 1, so they
+// leave a steady load alone.
+
+must not panic
+
+import ./settings { Gain, Stages }
+
+const tap_total = 24
+
+// A stream of zeros weighs 0, and a stream of ones weighs this.
+pub const max_weight = (1 << 20) - 1
+
+pub type Weight = Int where 0 <= it <= max_weight
+
+// Returns the weight for three consecutive outputs of the last comb, oldest first.
+pub fn corrected_weight(sums: [u64; 3], stages: Stages, gain: Gain) -> Weight {
+  spec level = 24 * sums[1] + stages * (2 * sums[1] - sums[0] - sums[2])
+
+  claim if 0 <= level <= 24 * gain { is_nearest_weight(result, level, 24 * gain) }
+  claim if level < 0 { result == 0 }
+  claim if level > 24 * gain { result == 1_048_575 }
+
+  // The correction never biases a steady load, or one that changes at a steady rate.
+  claim if sums[1] - sums[0] == sums[2] - sums[1] and sums[1] <= gain {
+    is_nearest_weight(result, sums[1], gain)
+  }
+
+  corrected = i128(sums[1]) * (tap_total + 2 * stages) - (i128(sums[0]) + sums[2]) * stages
+  full_scale = i128(gain) * tap_total
+
+  // The taps overshoot a sudden step, which can take the level past either end of the scale.
+  if corrected <= 0 { return 0 }
+  if corrected >= full_scale { return max_weight }
+
+  Int((corrected * max_weight + full_scale / 2) / full_scale)
+}
+
+// Says that weight is part / whole of the twenty-bit scale, to the nearest count. A tie rounds up.
+spec fn is_nearest_weight(weight: Int, part: Int, whole: Int) -> Bool {
+  (2 * weight - 1) * whole <= 2 * part * 1_048_575 < (2 * weight + 1) * whole
+}

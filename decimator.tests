@@ -1,0 +1,96 @@
+import random
+import ./test/support/moving_sums { MovingSums }
+
+type AnyStages = Int where 1 <= it <= 6
+type SmallRatio = Int where 1 <= it <= 200
+
+fn slow_weights(stages: AnyStages, ratio: Int, bytes: [u8]) -> List<Int> {
+  var slow = MovingSums.new(stages, ratio)
+  slow.add_bytes(bytes)
+  slow.weights()
+}
+
+fn weights_of(stages: Int, ratio: Int, bytes: [u8]) -> List<Int> {
+  var filter = Decimator.new(stages, ratio)
+  filter.push(bytes).map(weight => Int(weight))
+}
+
+// Returns stretches of zeros, of ones and of noise, which are long enough for about 20 sums.
+fn rough_stream(seed: Int, ratio: SmallRatio) -> List<u8> {
+  var rng = random.new(seed), bytes = List<u8>()
+  while 8 * bytes.size < 20 * ratio + 200 {
+    size = 1 + rng.below(ratio)
+    match rng.below(4) {
+      0 => bytes.grow_by(size, 0x00)
+      1 => bytes.grow_by(size, 0xff)
+      else => bytes.append(rng.bytes(size))
+    }
+  }
+
+  bytes
+}
+
+test "a step gives the weights that were worked out by hand" {
+  // The sums are 0 0 0 4 4 4 of 4, so the levels are 0, -4, 100 and 96 of 96.
+  expect weights_of(1, 4, [0x00, 0x0f, 0xff]) == [0, 0, 1_048_575, 1_048_575]
+
+  // The sums are 1 1 3 3 of 4, so the levels are 22 and 74 of 96.
+  expect weights_of(1, 4, [0x18, 0x7e]) == [240_298, 808_277]
+}
+
+test "the weights are those of the moving sums" (stages: AnyStages, ratio: SmallRatio, seed: Int) {
+  bytes = rough_stream(seed, ratio)
+  expect weights_of(stages, ratio, bytes) == slow_weights(stages, ratio, bytes)
+}
+
+test "the registers wrap without harm when the sums only just fit" {
+  (stages, ratio) = each((5, 7_131), (6, 1_625))
+  var rng = random.new(1)
+  bytes = List.filled(ratio + 1, u8(0xff)) + rng.bytes(ratio / 2)
+  weights = weights_of(stages, ratio, bytes)
+  expect weights[0] == max_weight
+  expect weights == slow_weights(stages, ratio, bytes)
+}
+
+test "chunks of any number of bits give the same weights" (
+  stages: AnyStages,
+  ratio: SmallRatio,
+  seed: Int,
+  chunk_sizes: [u8],
+) {
+  bytes = rough_stream(seed, ratio)
+  var filter = Decimator.new(stages, ratio), weights = List<Int>(), at = 0
+  for size in chunk_sizes {
+    end = min(at + size, 8 * bytes.size)
+
+    // The filter only gets the bytes that hold this chunk, as it would from a real buffer.
+    buffer = bytes[at / 8..end.ceil_div(8)]
+    filter.push_bits(buffer, at % 8, at % 8 + end - at, weight => weights.push(weight))
+    at = end
+  }
+
+  filter.push_bits(bytes, at, 8 * bytes.size, weight => weights.push(weight))
+  expect weights == weights_of(stages, ratio, bytes)
+}
+
+test "each weight comes out with the bit that completes it" {
+  stages = each(1..=6)
+  ratio = each(1, 3, 64, 65)
+  var filter = Decimator.new(stages, ratio), arrivals = List<Int>()
+  for count in 1..=(stages + 4) * ratio {
+    filter.push_bits([0xff], 3, 4, _ => arrivals.push(count))
+  }
+
+  expect arrivals == [(stages + 2) * ratio, (stages + 3) * ratio, (stages + 4) * ratio]
+}
+
+test "a steady load reads true from the first weight" {
+  (byte, weight) = each((0x00, 0), (0x11, 262_144), (0xb5, 655_359), (0xff, 1_048_575))
+  stages = each(1..=6)
+  expect weights_of(stages, 72, List.filled(9 * (stages + 5), u8(byte))) == List.filled(4, weight)
+}
+
+test "a refusal says what to change" {
+  expect Decimator.new(4, 65_536) fails :registers_too_narrow
+  expect "{Refusal.stages_out_of_range}" == "the filter must have from 1 to 6 stages"
+}

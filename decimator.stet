@@ -32,6 +32,7 @@ pub type Decimator {
 // (stages + 2) * ratio bits, since earlier ones would be too low.
 pub fn Decimator.new(stages: Int, ratio: Int) -> Decimator fails Refusal {
   claim succeeds == (1 <= stages <= 6 and ratio >= 1 and ratio.power(stages) < 1 << 64)
+  claim never allocates
 
   Decimator {
     settings: Settings.new(stages, ratio),
@@ -57,15 +58,34 @@ pub fn Decimator.push_bits(edit self, bytes: [u8], start: Int, end: Int, on_weig
   require 0 <= start <= end <= 8 * bytes.size
 
   var at = start
+  while @next_weight(bytes, edit at, end) is some(weight) {
+    invariant 0 <= at <= end
+    decreases end - at
+
+    on_weight(weight)
+  }
+}
+
+// Takes in bits from `at` until they complete a weight, or reach `end` without one. This is apart
+// from push_bits so that its claims put no limits on a caller's on_weight.
+inline fn Decimator.next_weight(edit self, bytes: [u8], edit at: Int, end: Int) -> Weight? {
+  require 0 <= at <= end <= 8 * bytes.size
+
+  claim if result is none { at == end } else { old at < at <= end }
+  claim never allocates
+  claim terminates
+
   while end - at >= @bits_until_sum {
     @integrators.add_bits(bytes, at, at + @bits_until_sum, @settings.stages)
     at += @bits_until_sum
     @bits_until_sum = @settings.ratio
-    if @finish_sum() is some(weight) { on_weight(weight) }
+    if @finish_sum() is some(weight) { return weight }
   }
 
   @integrators.add_bits(bytes, at, end, @settings.stages)
   @bits_until_sum -= end - at
+  at = end
+  none
 }
 
 // Runs the combs and the correction once. Returns none while they're still filling.

@@ -1,0 +1,45 @@
+import ./decimator { Decimator }
+
+type Load = Int where -20_000_000 <= it <= 100_000_000
+
+// Returns the first three readings, in grams, of a filter that has four stages.
+fn readings(edit sensor: Sensor, grams: Int, ratio: Int) -> List<Int> {
+  var filter = Decimator.new(4, ratio)
+  filter.push(sensor.sample(grams, ratio)).map(weight => to_grams(weight))
+}
+
+test "without noise, any load reads true to within a count" (grams: Load) {
+  var sensor = Sensor.new(1, noise_grams: 0)
+  found = readings(edit sensor, grams, 2048)
+  expect found.size == 3
+  for reading in found { expect (reading - grams).abs() <= 153 }
+}
+
+test "20 kg of noise leaves less than 1 kg at 20 readings a second" {
+  var sensor = Sensor.new(each(1, 2))
+  for reading in readings(edit sensor, 38_500_000, 50_000) {
+    expect (reading - 38_500_000).abs() < 1000
+  }
+}
+
+test "the sensor saturates under an impossible load, and recovers" {
+  (grams, limit) = each((Int.min_value(), -20_000_000), (Int.max_value(), 100_000_000))
+  var sensor = Sensor.new(1, noise_grams: 0)
+  for reading in readings(edit sensor, grams, 2048) { expect (reading - limit).abs() <= 153 }
+  for reading in readings(edit sensor, 0, 2048) { expect reading.abs() <= 153 }
+}
+
+test "the modulator stays stable under the most violent loads" (seed: Int, period: u8) {
+  var sensor = Sensor.new(seed, noise_grams: 1_000_000)
+  for turn in 0..100 {
+    _ = sensor.sample(if turn % 2 == 0 { min_grams } else { max_grams }, 1 + period % 16)
+    expect sensor.second_sum.abs() < 1000 * grams_per_scale
+  }
+}
+
+test "a seed repeats its stream, however it's asked for" {
+  var whole = Sensor.new(5), pieces = Sensor.new(5), other = Sensor.new(6)
+  stream = whole.sample(1000, 500)
+  expect stream == pieces.sample(1000, 123) + pieces.sample(1000, 377)
+  expect stream != other.sample(1000, 500)
+}

@@ -2,6 +2,7 @@
 
 pub module
 
+import math { tau }
 import random
 import ./decimator { Weight, max_weight }
 
@@ -55,4 +56,55 @@ fn Sensor.modulate(edit self, level: Int) -> u8 {
 // Returns the load that a weight from this sensor stands for. One count is about 153 g.
 pub fn to_grams(weight: Weight) -> Int {
   (weight * grams_per_scale + max_weight / 2) / max_weight - empty_deck_grams
+}
+
+// A crossing starts with an empty deck. The axles roll on one by one, the lorry stands, they roll
+// off in the same order, and the deck is left to settle.
+const approach_time = 2s
+const axle_gap = 800ms
+const standing_time = 8s
+const settling_time = 5s
+
+// An axle takes a moment to roll over the edge, and sets the lorry bouncing on its springs.
+const roll_seconds = 0.3
+const bounce_share = 0.15
+const bounce_hertz = 1.8
+const bounce_decay_seconds = 0.6
+
+// The axles are listed from the front.
+pub data Lorry { axles_kg: List<u16> }
+
+pub fn Lorry.grams(self) -> Int { 1000 * @axles_kg.sum(kg => Int(kg)) }
+
+pub fn Lorry.crossing_time(self) -> Duration {
+  approach_time + axle_gap * (2 * @axles_kg.size) + standing_time + settling_time
+}
+
+// Returns the load on the deck in grams, at that time after the crossing starts.
+pub fn Lorry.load_at(self, elapsed: Duration) -> Int {
+  time_on_deck = axle_gap * @axles_kg.size + standing_time
+  var kg = 0.0
+  for index, axle_kg in @axles_kg {
+    since_arrival = elapsed - approach_time - axle_gap * index
+    kg += F64(axle_kg)
+      * (axle_response(since_arrival) - axle_response(since_arrival - time_on_deck))
+  }
+
+  (1000.0 * kg).round().to_int() else panic("a lorry's grams fit in an Int")
+}
+
+// Returns the share of an axle's weight that the deck feels, at that time after they meet.
+fn axle_response(elapsed: Duration) -> F64 {
+  seconds = elapsed.float_seconds()
+  if seconds <= 0.0 { return 0.0 }
+
+  bounce = (-seconds / bounce_decay_seconds).exp() * (tau * bounce_hertz * seconds).sin()
+  min(seconds / roll_seconds, 1.0) * (1.0 + bounce_share * bounce)
+}
+
+// Drives a lorry across, and passes the stream to on_chunk a millisecond at a time.
+pub fn Sensor.cross(edit self, lorry: Lorry, on_chunk: fn([u8])) {
+  for ms in 0..lorry.crossing_time().ms() {
+    on_chunk(@sample(lorry.load_at(Duration.from_ms(ms)), bits_per_second / 8 / 1000))
+  }
 }

@@ -43,3 +43,18 @@ test "a seed repeats its stream, however it's asked for" {
   expect stream == pieces.sample(1000, 123) + pieces.sample(1000, 377)
   expect stream != other.sample(1000, 500)
 }
+
+test "the deck is empty, then bears the whole lorry, then is empty again" {
+  lorry = Lorry { axles_kg: [6_000, 11_500] }
+  expect lorry.grams() == 17_500_000
+  expect lorry.crossing_time() == 18.2s
+  expect lorry.load_at(2s) == 0
+  expect (lorry.load_at(11s) - 17_500_000).abs() < 10
+  expect lorry.load_at(18.2s).abs() < 1000
+}
+
+test "a lorry bounces as it comes to rest" {
+  lorry = Lorry { axles_kg: [10_000] }
+  expect lorry.load_at(2.42s) < 9_500_000
+  expect lorry.load_at(2.69s) > 10_400_000
+}

@@ -1,3 +1,4 @@
+import math { tau }
 import ./decimator { Decimator }
 
 type Load = Int where -20_000_000 <= it <= 100_000_000
@@ -57,4 +58,22 @@ test "a lorry bounces as it comes to rest" {
   lorry = Lorry { axles_kg: [10_000] }
   expect lorry.load_at(2.42s) < 9_500_000
   expect lorry.load_at(2.69s) > 10_400_000
+}
+
+// Without the correction, one stage would lose 1.6% of this sway, and six would lose 9.4%.
+test "a sway at a tenth of the reading rate keeps its size to within 1%" {
+  stages = each(1..=6)
+  var sensor = Sensor.new(1, noise_grams: 0), filter = Decimator.new(stages, 1600)
+  var found = List<F64>()
+  for at in 0..200 * (stages + 11) {
+    sway = (30_000_000.0 * (tau * F64(at) / 2000.0).sin()).to_int() else panic("a sine is finite")
+    for weight in filter.push(sensor.sample(40_000_000 + sway, 1)) {
+      found.push(F64(to_grams(weight) - 40_000_000))
+    }
+  }
+
+  // These ten readings cover one period, and a sine's mean square is half its amplitude's square.
+  expect found.size == 10
+  amplitude = (2.0 * found.sum(grams => grams * grams) / 10.0).sqrt()
+  expect 29_700_000.0 < amplitude < 30_300_000.0
 }

@@ -1,0 +1,58 @@
+// Checks streams that are too long for the ordinary tests.
+
+import decimator { Decimator, Weight, max_weight }
+import random
+import decimator/simulator { Lorry, Sensor }
+import ./support/moving_sums { MovingSums }
+
+// Sends 300 million bits of traffic through the widest four-stage filter, cut at random bits.
+fn traffic_matches_moving_sums() -> Bool {
+  var sensor = Sensor.new(seed: 3), rng = random.new(4)
+  var filter = Decimator.new(4, 65_535), slow = MovingSums.new(4, 65_535)
+  var weights = List<Int>(), bit_count = 0
+
+  while bit_count < 300_000_000 {
+    axles_kg = List.filled_by(2 + rng.below(5), _ => u16(1_000 + rng.below(11_000)))
+    sensor.cross(Lorry { axles_kg }, chunk => {
+      cut = rng.below(8 * chunk.size + 1)
+      filter.push_bits(chunk, 0, cut, weight => weights.push(weight))
+      filter.push_bits(chunk, cut, 8 * chunk.size, weight => weights.push(weight))
+      slow.add_bytes(chunk)
+      bit_count += 8 * chunk.size
+    })
+  }
+
+  Console.print("{bit_count.with_commas()} bits gave {weights.size.with_commas()} weights")
+  weights.size == bit_count / 65_535 - 5 and weights == slow.weights()
+}
+
+// A stream of ones gives the largest sum, so it's the first to go wrong if a register is too
+// narrow.
+fn ones_read_as_full(stages: Int, ratio: Int) -> Bool {
+  ones = List.filled(1 << 16, u8(0xff))
+  var filter = Decimator.new(stages, ratio), weights = List<Weight>()
+  var bits_left = (stages + 2) * ratio
+  while bits_left > 0 {
+    count = min(bits_left, 8 * ones.size)
+    filter.push_bits(ones, 0, count, weight => weights.push(weight))
+    bits_left -= count
+  }
+
+  weights == [max_weight]
+}
+
+fn main() -> u8 {
+  if not traffic_matches_moving_sums() {
+    Log.line("the weights differ from those of the moving sums")
+    return 1
+  }
+
+  for (stages, ratio) in [(2, 4_294_967_295), (3, 2_642_245), (4, 65_535), (5, 7_131), (6, 1_625)] {
+    if not ones_read_as_full(stages, ratio) {
+      Log.line("{stages} stages at a ratio of {ratio} misread a stream of ones")
+      return 1
+    }
+  }
+
+  0
+}

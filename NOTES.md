@@ -16,3 +16,11 @@
 5. A weight never wraps around: a full deck can't read as an empty one, nor an empty one as full.
 6. No stream crashes the filter or makes its memory grow, and a few hundred million bits take no
    more than seconds.
+
+## Other rules
+- A level that's exactly halfway between two counts rounds up.
+- Settings that resolve fewer than twenty bits, such as one stage at a ratio of 64, are accepted.
+  Their weights use the same scale, in coarser steps.
+- Bits that don't yet complete a weight wait for the next chunk. There's no flush.
+- The simulated sensor gives a density of 1/4 for an empty deck and 3/4 at 80 tonnes. It saturates
+  below -20 and above 100 tonnes, and a seed always repeats its stream.

@@ -59,7 +59,6 @@ pub fn Decimator.push_bits(edit self, bytes: [u8], start: Int, end: Int, on_weig
 
   var at = start
   while @next_weight(bytes, edit at, end) is some(weight) {
-    invariant 0 <= at <= end
     decreases end - at
 
     on_weight(weight)

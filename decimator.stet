@@ -47,6 +47,8 @@ pub fn Decimator.new(stages: Int, ratio: Int) -> Decimator fails Refusal {
 
 // Takes in the next bytes of the stream, and returns the weights that they complete.
 pub fn Decimator.push(edit self, bytes: [u8]) -> List<Weight> {
+  claim terminates
+
   var weights = List<Weight>()
   @push_bits(bytes, 0, 8 * bytes.size, weight => weights.push(weight))
   weights

@@ -21,6 +21,8 @@
 - A level that's exactly halfway between two counts rounds up.
 - Settings that resolve fewer than twenty bits, such as one stage at a ratio of 64, are accepted.
   Their weights use the same scale, in coarser steps.
+- The taps depend only on the stages. At a ratio of 1 or 2 there's less droop than they correct, so
+  a moving load's sway reads a little too large.
 - Bits that don't yet complete a weight wait for the next chunk. There's no flush.
 - The simulated sensor gives a density of 1/4 for an empty deck and 3/4 at 80 tonnes. It saturates
   below -20 and above 100 tonnes, and a seed always repeats its stream.

@@ -37,9 +37,9 @@ fn main() {
 - **A weight** is the density of ones, from 0 to 1,048,575. Taring and calibration are yours.
 - **The first weight** comes after `(stages + 2) * ratio` bits, when the filter is full. After that
   there's one for every `ratio` bits.
-- **The taps** for n stages are `[-n, 24 + 2n, -n] / 24`. They keep a sway at a tenth of the reading
-  rate within 1% of its size. They overshoot a sudden step, and a weight that would pass either end
-  of the scale stops there.
+- **The taps** for n stages are `[-n, 24 + 2n, -n] / 24`. At a ratio of 3 or more, they keep a sway
+  at a tenth of the reading rate within 1% of its size. They overshoot a sudden step, and a weight
+  that would pass either end of the scale stops there.
 - **The registers** are 64 bits wide, so `ratio` to the power `stages` must be less than 2^64:
 
 | Stages | 1 | 2 | 3 | 4 | 5 | 6 |
@@ -91,4 +91,4 @@ Only tested:
 - Cutting the stream at any bit changes no weight, and each weight comes out on time.
 - A steady load reads true from the first weight, as does a stream of ones at the largest ratios
   for two to six stages.
-- The flat passband, and all of the simulator.
+- The flat passband (at a ratio of 1,600), and all of the simulator.

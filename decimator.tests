@@ -15,10 +15,11 @@ fn weights_of(stages: Int, ratio: Int, bytes: [u8]) -> List<Int> {
   filter.push(bytes).map(weight => Int(weight))
 }
 
-// Returns stretches of zeros, of ones and of noise, which are long enough for about 20 sums.
-fn rough_stream(seed: Int, ratio: SmallRatio) -> List<u8> {
+// Returns stretches of zeros, of ones and of noise, which are long enough for about 20 sums, and
+// for many more at a small ratio.
+fn rough_stream(seed: Int, ratio: Int) -> List<u8> {
   var rng = random.new(seed), bytes = List<u8>()
-  while 8 * bytes.size < 20 * ratio + 200 {
+  while 8 * bytes.size < 20 * ratio + 10_000 {
     size = 1 + rng.below(ratio)
     match rng.below(4) {
       0 => bytes.grow_by(size, 0x00)
@@ -41,6 +42,66 @@ test "a step gives the weights that were worked out by hand" {
 test "the weights are those of the moving sums" (stages: AnyStages, ratio: SmallRatio, seed: Int) {
   bytes = rough_stream(seed, ratio)
   expect weights_of(stages, ratio, bytes) == slow_weights(stages, ratio, bytes)
+}
+
+// Each power of two and its neighbors, and other ratios around the sizes of words and vectors.
+const edge_ratios = [
+  1, 2, 7, 8, 32, 63, 64, 65, 127, 128, 129, 200, 255, 256, 257, 504, 511, 512, 513, 520, 1000,
+  1023, 1024, 1025, 1032, 1625,
+]
+
+test "any ratio gives the same weights in chunks of any size" {
+  stages = each(1..=6)
+  for ratio in edge_ratios {
+    bytes = rough_stream(ratio, ratio)
+    expected = slow_weights(stages, ratio, bytes)
+    for chunk_size in [1, 7, 63, 64, 65, 125, 128, 129, 300, 4096] {
+      var filter = Decimator.new(stages, ratio), weights = List<Int>()
+      for chunk in bytes.chunks(chunk_size) {
+        for weight in filter.push(chunk) { weights.push(weight) }
+      }
+
+      expect weights == expected
+    }
+  }
+}
+
+test "whole bytes and odd bits can be mixed, and each weight is on time" (
+  stages: AnyStages,
+  choice: u8,
+  seed: Int,
+) {
+  ratio = edge_ratios[choice % edge_ratios.size]
+  bytes = rough_stream(seed, ratio)
+  var rng = random.new(seed), filter = Decimator.new(stages, ratio), weights = List<Int>(), at = 0
+  while at < 8 * bytes.size {
+    size = min(rng.below(1 << rng.below(15)), 8 * bytes.size - at)
+    if size >= 8 and rng.below(2) == 0 {
+      for weight in filter.push(copy_bits(bytes, at, size / 8 * 8, 0)) { weights.push(weight) }
+      at += size / 8 * 8
+    } else {
+      start = rng.below(2) * rng.below(20)
+      buffer = copy_bits(bytes, at, size, start)
+      filter.push_bits(buffer, start, start + size, weight => weights.push(weight))
+      at += size
+    }
+
+    expect weights.size == max(at / ratio - stages - 1, 0)
+  }
+
+  expect weights == slow_weights(stages, ratio, bytes)
+}
+
+// Returns a buffer that has `size` bits of the stream from its bit `start` on, and ones around
+// them.
+fn copy_bits(stream: [u8], from: Int, size: Int, start: Int) -> List<u8> {
+  var buffer = List.filled((start + size).ceil_div(8), u8(0xff))
+  for offset in 0..size {
+    bit = (stream[(from + offset) / 8] >> (7 - (from + offset) % 8)) & 1
+    buffer[(start + offset) / 8] ^= (1 - bit) << (7 - (start + offset) % 8)
+  }
+
+  buffer
 }
 
 test "the registers wrap without harm when the sums only just fit" {

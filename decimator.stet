@@ -8,9 +8,9 @@ pub module
 
 must not panic
 
+import ./filter/any_ratio
 import ./filter/correction
-import ./filter/integrators { Integrators }
-import ./filter/settings { Settings, max_stages }
+import ./filter/settings { Settings }
 
 // The density of ones in the stream, from 0 for none of them to max_weight for all.
 pub type Weight = correction.Weight
@@ -18,15 +18,10 @@ pub const max_weight = correction.max_weight
 
 pub type Refusal = settings.Refusal
 
-// A "sum" is an output of the last comb. There's one for every `ratio` bits.
-pub type Decimator {
-  settings: Settings,
-  integrators: Integrators,
-  comb_delays: [u64; max_stages],
-  recent_sums: [u64; 3],
-  bits_until_sum: Int,
-  sums_to_skip: Size,
-} where bits_until_sum >= 1
+// push_bits works out this many weights at a time, on the stack.
+const batch_size = 64
+
+pub type Decimator { filter: any_ratio.Filter, weights_to_skip: Size }
 
 // Makes a filter that gives a weight for every `ratio` bits. The first comes after
 // (stages + 2) * ratio bits, since earlier ones would be too low.
@@ -35,13 +30,9 @@ pub fn Decimator.new(stages: Int, ratio: Int) -> Decimator fails Refusal {
   claim never allocates
 
   Decimator {
-    settings: Settings.new(stages, ratio),
-    integrators: Integrators.new(),
-    comb_delays: [0; max_stages],
-    recent_sums: [0; 3],
-    bits_until_sum: ratio,
-    // The combs are full by sum number `stages`, and the correction needs two more after that.
-    sums_to_skip: stages + 1,
+    filter: any_ratio.Filter.new(Settings.new(stages, ratio)),
+    // The combs are full after `stages` periods, and the correction needs two more after that.
+    weights_to_skip: stages + 1,
   }
 }
 
@@ -49,8 +40,9 @@ pub fn Decimator.new(stages: Int, ratio: Int) -> Decimator fails Refusal {
 pub fn Decimator.push(edit self, bytes: [u8]) -> List<Weight> {
   claim terminates
 
-  var weights = List<Weight>()
-  @push_bits(bytes, 0, 8 * bytes.size, weight => weights.push(weight))
+  var weights = List<Weight>.filled(@filter.periods_in(8 * bytes.size), 0)
+  count = @filter.run(bytes, 0, 8 * bytes.size, edit weights)
+  if @weights_to_skip > 0 { weights.remove_range(0, @skip_early(count)) }
   weights
 }
 
@@ -59,47 +51,40 @@ pub fn Decimator.push(edit self, bytes: [u8]) -> List<Weight> {
 pub fn Decimator.push_bits(edit self, bytes: [u8], start: Int, end: Int, on_weight: fn(Weight)) {
   require 0 <= start <= end <= 8 * bytes.size
 
-  var at = start
-  while @next_weight(bytes, edit at, end) is some(weight) {
+  var at = start, weights: [Weight; batch_size] = [0; batch_size]
+  while at < end {
     decreases end - at
 
-    on_weight(weight)
+    count = @next_batch(bytes, edit at, end, edit weights)
+    for weight in weights[@skip_early(count)..count] { on_weight(weight) }
   }
 }
 
-// Takes in bits from `at` until they complete a weight, or reach `end` without one. This is apart
-// from push_bits so that its claims put no limits on a caller's on_weight.
-inline fn Decimator.next_weight(edit self, bytes: [u8], edit at: Int, end: Int) -> Weight? {
-  require 0 <= at <= end <= 8 * bytes.size
+// Takes in bits from `at` on, and returns how many weights it wrote. This is apart from push_bits
+// so that its claims put no limits on a caller's on_weight.
+fn Decimator.next_batch(
+  edit self,
+  bytes: [u8],
+  edit at: Int,
+  end: Int,
+  edit weights: [Weight; batch_size],
+) -> Size {
+  require 0 <= at < end <= 8 * bytes.size
 
-  claim if result is none { at == end } else { old at < at <= end }
+  claim old at < at <= end, result <= batch_size
   claim never allocates
   claim terminates
 
-  while end - at >= @bits_until_sum {
-    @integrators.add_bits(bytes, at, at + @bits_until_sum, @settings.stages)
-    at += @bits_until_sum
-    @bits_until_sum = @settings.ratio
-    if @finish_sum() is some(weight) { return weight }
-  }
-
-  @integrators.add_bits(bytes, at, end, @settings.stages)
-  @bits_until_sum -= end - at
-  at = end
-  none
+  start = at
+  at += Int(min(i128(end - at), i128(@filter.settings.ratio) * batch_size))
+  @filter.run(bytes, start, at, edit weights)
 }
 
-// Runs the combs and the correction once. Returns none while they're still filling.
-fn Decimator.finish_sum(edit self) -> Weight? {
-  // The true sum is less than 2^64, so these wrapping differences undo the integrators' wrapping.
-  var sum = @integrators.output(@settings.stages)
-  for stage in 0..@settings.stages { sum = sum -% replace(edit @comb_delays[stage], sum) }
-  @recent_sums = [@recent_sums[1], @recent_sums[2], sum]
+// Returns how many of the next `count` weights come too early, while the filter is still filling.
+fn Decimator.skip_early(edit self, count: Size) -> Size {
+  claim result <= count
 
-  if @sums_to_skip > 0 {
-    @sums_to_skip -= 1
-    return none
-  }
-
-  correction.corrected_weight(@recent_sums, @settings.stages, @settings.gain)
+  early = min(count, @weights_to_skip)
+  @weights_to_skip -= early
+  early
 }

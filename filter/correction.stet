@@ -15,17 +15,26 @@ pub const max_weight = (1 << 20) - 1
 
 pub type Weight = Int where 0 <= it <= max_weight
 
+// Within these limits, 64 bits are enough to work out a weight.
+const small_sum_limit = 1 << 56
+const max_small_gain = 1 << 41
+
 // Returns the weight for three consecutive outputs of the last comb, oldest first.
-pub fn corrected_weight(sums: [u64; 3], stages: Stages, gain: Gain) -> Weight {
+pub inline fn corrected_weight(sums: [u64; 3], stages: Stages, gain: Gain) -> Weight {
   spec level = 24 * sums[1] + stages * (2 * sums[1] - sums[0] - sums[2])
 
-  claim if 0 <= level <= 24 * gain { is_nearest_weight(result, level, 24 * gain) }
-  claim if level < 0 { result == 0 }
-  claim if level > 24 * gain { result == 1_048_575 }
+  tested claim if 0 <= level <= 24 * gain { is_nearest_weight(result, level, 24 * gain) }
+  tested claim if level < 0 { result == 0 }
+  tested claim if level > 24 * gain { result == 1_048_575 }
 
   // The correction never biases a steady load, or one that changes at a steady rate.
-  claim if sums[1] - sums[0] == sums[2] - sums[1] and sums[1] <= gain {
+  tested claim if sums[1] - sums[0] == sums[2] - sums[1] and sums[1] <= gain {
     is_nearest_weight(result, sums[1], gain)
+  }
+
+  if (sums[0] | sums[1] | sums[2]) < small_sum_limit and gain <= max_small_gain {
+    level_64 = Int(sums[1]) * (tap_total + 2 * stages) - (Int(sums[0]) + Int(sums[2])) * stages
+    return small_weight(u64(level_64.clamp(0, tap_total * Int(gain))), gain)
   }
 
   corrected = i128(sums[1]) * (tap_total + 2 * stages) - (i128(sums[0]) + sums[2]) * stages
@@ -36,6 +45,14 @@ pub fn corrected_weight(sums: [u64; 3], stages: Stages, gain: Gain) -> Weight {
   if corrected >= full_scale { return max_weight }
 
   Int((corrected * max_weight + full_scale / 2) / full_scale)
+}
+
+// Returns the weight for a corrected level. 3 divides both max_weight and tap_total, and canceling
+// it makes room for a larger gain. It also leaves only a shift if the gain is a power of two.
+pub inline fn small_weight(level: u64, gain: Gain) -> Weight {
+  require gain <= max_small_gain, level <= tap_total * gain
+
+  Int((level * (max_weight / 3) + gain * (tap_total / 6)) / (gain * (tap_total / 3)))
 }
 
 // Says that weight is part / whole of the twenty-bit scale, to the nearest count. A tie rounds up.

@@ -6,7 +6,7 @@
 
 must not panic
 
-import ./settings { Stages, max_stages }
+import ./settings { max_stages }
 
 // Fewer bits than this are quicker one at a time.
 const min_bits_for_tables = 4
@@ -18,23 +18,20 @@ pub type Integrators { registers: Registers }
 
 pub fn Integrators.new() -> Integrators { Integrators { registers: [0; max_stages] } }
 
-// Returns the last integrator of a filter with that many stages.
-pub fn Integrators.output(self, stages: Stages) -> u64 { @registers[stages - 1] }
+// Returns the last integrator of a filter with n stages.
+pub inline fn Integrators.output<n>(self) -> u64 { @registers[n - 1] }
 
-// Takes in bits start..end of bytes, where each byte's highest bit comes first. Only the first
-// `stages` registers are sure to be kept up, so pass the same number each time.
-pub fn Integrators.add_bits(edit self, bytes: [u8], start: Int, end: Int, stages: Stages) {
+// Takes in bits start..end of bytes, where each byte's highest bit comes first. Only the first n
+// registers are sure to be kept up, so pass the same number each time.
+pub inline fn Integrators.add_bits<n>(edit self, bytes: [u8], start: Int, end: Int) {
   require 0 <= start <= end <= 8 * bytes.size
 
   if end - start < min_bits_for_tables {
     for at in start..end {
-      step(edit @registers, u64((bytes[at / 8] >> (7 - at % 8)) & 1))
+      step<n>(edit @registers, u64((bytes[at / 8] >> (7 - at % 8)) & 1))
     }
-  } else if stages <= 4 {
-    // A register doesn't affect the ones before it, so running a few spare ones does no harm.
-    @registers = after_range<4>(@registers, bytes, start, end)
   } else {
-    @registers = after_range<6>(@registers, bytes, start, end)
+    @registers = after_range<n>(@registers, bytes, start, end)
   }
 }
 
@@ -77,9 +74,9 @@ inline fn after_word<n>(before: Registers, word: u64, count: BitCount) -> Regist
   [_, s1, s2, s3, s4, s5] = spread[count]
   [
     added[0] +% a,
-    added[1] +% b +% a *% s1,
-    added[2] +% c +% b *% s1 +% a *% s2,
-    added[3] +% d +% c *% s1 +% b *% s2 +% a *% s3,
+    if n > 1 { added[1] +% b +% a *% s1 } else { b },
+    if n > 2 { added[2] +% c +% b *% s1 +% a *% s2 } else { c },
+    if n > 3 { added[3] +% d +% c *% s1 +% b *% s2 +% a *% s3 } else { d },
     if n > 4 { added[4] +% e +% d *% s1 +% c *% s2 +% b *% s3 +% a *% s4 } else { e },
     if n > 4 {
       added[5] +% f +% e *% s1 +% d *% s2 +% c *% s3 +% b *% s4 +% a *% s5
@@ -120,13 +117,13 @@ fn make_byte_effects() -> ByteEffects {
   var effects = ByteEffects { low: [[0; 256]; 8], high: [[0; 256]; 8] }
   for byte in 0..256 {
     var registers: Registers = [0; max_stages]
-    for bit in reverse 0..8 { step(edit registers, u64((byte >> bit) & 1)) }
+    for bit in reverse 0..8 { step<max_stages>(edit registers, u64((byte >> bit) & 1)) }
 
     for place in 0..8 {
       packed = Packed.of(registers)
       effects.low[place][byte] = packed.low
       effects.high[place][byte] = packed.high
-      for _ in 0..8 { step(edit registers, 0) }
+      for _ in 0..8 { step<max_stages>(edit registers, 0) }
     }
   }
 
@@ -140,14 +137,14 @@ fn make_spread() -> [Registers; 65] {
   var rows: [Registers; 65] = [[1, 0, 0, 0, 0, 0]; 65]
   for count in 1..=64 {
     rows[count] = rows[count - 1]
-    step(edit rows[count], 0)
+    step<max_stages>(edit rows[count], 0)
   }
 
   rows
 }
 
-// Takes in one bit.
-fn step(edit registers: Registers, bit: u64) {
+// Takes one bit into the first n registers.
+inline fn step<n>(edit registers: Registers, bit: u64) {
   registers[0] = registers[0] +% bit
-  for stage in 1..max_stages { registers[stage] = registers[stage] +% registers[stage - 1] }
+  for stage in 1..n { registers[stage] = registers[stage] +% registers[stage - 1] }
 }

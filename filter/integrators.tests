@@ -1,4 +1,5 @@
 import random
+import ./settings { Stages }
 
 // The plain integrators, which go a bit at a time and use no tables.
 fn plain_registers(before: Registers, bytes: [u8], start: Int, end: Int) -> Registers {
@@ -16,7 +17,15 @@ fn plain_registers(before: Registers, bytes: [u8], start: Int, end: Int) -> Regi
 
 fn agrees(before: Registers, bytes: [u8], start: Int, end: Int, stages: Stages) -> Bool {
   var fast = Integrators { registers: before }
-  fast.add_bits(bytes, start, end, stages)
+  match stages {
+    1 => fast.add_bits<1>(bytes, start, end)
+    2 => fast.add_bits<2>(bytes, start, end)
+    3 => fast.add_bits<3>(bytes, start, end)
+    4 => fast.add_bits<4>(bytes, start, end)
+    5 => fast.add_bits<5>(bytes, start, end)
+    else => fast.add_bits<6>(bytes, start, end)
+  }
+
   fast.registers[..stages] == plain_registers(before, bytes, start, end)[..stages]
 }
 

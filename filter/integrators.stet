@@ -1,17 +1,18 @@
-// The integrators, which take in every bit. They're meant to wrap.
-//
-// They're linear, even as they wrap, so up to 64 bits can go in at once. Afterward each register
-// holds what it would if the bits had all been zeros, plus what the bits would have put into empty
-// registers. Both parts come from constant tables, which are made by running `step`.
+// The integrators, which take in every bit. A long run of bits goes in 512 bytes at a time with
+// vectors, and a short one 64 bits at a time from constant tables.
 
 must not panic
 
+import ./registers { Registers, advanced, bit_spreads, byte_spreads, step }
+import ./runs
 import ./settings { max_stages }
 
 // Fewer bits than this are quicker one at a time.
 const min_bits_for_tables = 4
 
-type Registers = [u64; max_stages]
+// And fewer than this are quicker from the tables.
+const min_bits_for_vectors = 320
+
 type BitCount = Int where 1 <= it <= 64
 
 pub type Integrators { registers: Registers }
@@ -30,32 +31,64 @@ pub inline fn Integrators.add_bits<n>(edit self, bytes: [u8], start: Int, end: I
     for at in start..end {
       step<n>(edit @registers, u64((bytes[at / 8] >> (7 - at % 8)) & 1))
     }
-  } else {
+  } else if end - start < min_bits_for_vectors {
     @registers = after_range<n>(@registers, bytes, start, end)
+  } else {
+    @add_many_bits<n>(bytes, start, end)
+  }
+}
+
+simd fn Integrators.add_many_bits<n>(edit self, bytes: [u8], start: Int, end: Int) {
+  require 0 <= start, start + 8 <= end <= 8 * bytes.size
+
+  first_byte = (start + 7) / 8
+  @add_part_byte<n>(bytes[start / 8], 8 * first_byte - start)
+  @add_bytes<n>(bytes[first_byte..end / 8])
+  if end % 8 > 0 { @add_part_byte<n>(bytes[end / 8] >> (8 - end % 8), end % 8) }
+}
+
+// Takes in the low `count` bits of a byte.
+inline fn Integrators.add_part_byte<n>(edit self, byte: u8, count: Int) {
+  require 0 <= count < 8
+
+  if count > 0 {
+    @registers = after_word<n>(@registers, u64(byte) & ((1 << count) - 1), count)
+  }
+}
+
+// Takes in whole bytes with vectors, so call it from a `simd fn`.
+pub inline fn Integrators.add_bytes<n>(edit self, bytes: [u8]) {
+  var at: Size = 0
+  while at < bytes.size {
+    decreases bytes.size - at
+
+    size = min(bytes.size - at, runs.max_size)
+    @registers = advanced<n>(@registers, byte_spreads[size], runs.effect<n>(bytes[at..at + size]))
+    at += size
   }
 }
 
 inline fn after_range<n>(before: Registers, bytes: [u8], start: Int, end: Int) -> Registers {
   require 0 <= start <= end <= 8 * bytes.size
 
-  var registers = before, at = start
+  var state = before, at = start
   while at < end {
     decreases end - at
 
     skipped = at % 8
     if skipped == 0 and end - at >= 64 {
-      registers = after_word<n>(registers, bytes.load_be64(at / 8), 64)
+      state = after_word<n>(state, bytes.load_be64(at / 8), 64)
       at += 64
     } else {
       // This stops at a byte's edge if it can, so that whole words can follow.
       count = min(64 - skipped, end - at)
       window = bytes[at / 8..].load_le64_padded().swap_bytes()
-      registers = after_word<n>(registers, (window <<% skipped) >> (64 - count), count)
+      state = after_word<n>(state, (window <<% skipped) >> (64 - count), count)
       at += count
     }
   }
 
-  registers
+  state
 }
 
 // Returns the first n registers after they take in the low `count` bits of word, highest first. The
@@ -68,22 +101,7 @@ inline fn after_word<n>(before: Registers, word: u64, count: BitCount) -> Regist
     if n > 4 { packed.high = packed.high +% byte_effects.high[place][byte] }
   }
 
-  // This is written out because, as a loop, it isn't unrolled and takes several times as long.
-  added = packed.unpack()
-  [a, b, c, d, e, f] = before
-  [_, s1, s2, s3, s4, s5] = spread[count]
-  [
-    added[0] +% a,
-    if n > 1 { added[1] +% b +% a *% s1 } else { b },
-    if n > 2 { added[2] +% c +% b *% s1 +% a *% s2 } else { c },
-    if n > 3 { added[3] +% d +% c *% s1 +% b *% s2 +% a *% s3 } else { d },
-    if n > 4 { added[4] +% e +% d *% s1 +% c *% s2 +% b *% s3 +% a *% s4 } else { e },
-    if n > 4 {
-      added[5] +% f +% e *% s1 +% d *% s2 +% c *% s3 +% b *% s4 +% a *% s5
-    } else {
-      f
-    },
-  ]
+  advanced<n>(before, bit_spreads[count], packed.unpack())
 }
 
 // What one word puts into empty registers, with several to a u64 so that one addition serves them
@@ -91,8 +109,8 @@ inline fn after_word<n>(before: Registers, word: u64, count: BitCount) -> Regist
 // 766,480 in low's 8, 16, 16 and 24 bits, and 10,424,128 and 119,877,472 in high's two halves.
 type Packed { low: u64, high: u64 }
 
-fn Packed.of(registers: Registers) -> Packed {
-  [a, b, c, d, e, f] = registers
+fn Packed.of(effect: Registers) -> Packed {
+  [a, b, c, d, e, f] = effect
   Packed { low: a | (b <<% 8) | (c <<% 24) | (d <<% 40), high: e | (f <<% 32) }
 }
 
@@ -116,35 +134,16 @@ const byte_effects = make_byte_effects()
 fn make_byte_effects() -> ByteEffects {
   var effects = ByteEffects { low: [[0; 256]; 8], high: [[0; 256]; 8] }
   for byte in 0..256 {
-    var registers: Registers = [0; max_stages]
-    for bit in reverse 0..8 { step<max_stages>(edit registers, u64((byte >> bit) & 1)) }
+    var state: Registers = [0; max_stages]
+    for bit in reverse 0..8 { step<max_stages>(edit state, u64((byte >> bit) & 1)) }
 
     for place in 0..8 {
-      packed = Packed.of(registers)
+      packed = Packed.of(state)
       effects.low[place][byte] = packed.low
       effects.high[place][byte] = packed.high
-      for _ in 0..8 { step<max_stages>(edit registers, 0) }
+      for _ in 0..8 { step<max_stages>(edit state, 0) }
     }
   }
 
   effects
-}
-
-// Over `count` bits, a register is added spread[count][d] times to the one that's d stages later.
-const spread = make_spread()
-
-fn make_spread() -> [Registers; 65] {
-  var rows: [Registers; 65] = [[1, 0, 0, 0, 0, 0]; 65]
-  for count in 1..=64 {
-    rows[count] = rows[count - 1]
-    step<max_stages>(edit rows[count], 0)
-  }
-
-  rows
-}
-
-// Takes one bit into the first n registers.
-inline fn step<n>(edit registers: Registers, bit: u64) {
-  registers[0] = registers[0] +% bit
-  for stage in 1..n { registers[stage] = registers[stage] +% registers[stage - 1] }
 }

@@ -53,6 +53,20 @@ test "every alignment and length is right, up to the buffer's last byte" {
   }
 }
 
+test "long runs are right at every alignment of both ends" {
+  stages = each(1..=6)
+  var rng = random.new(8)
+  bytes = rng.bytes(1100)
+  for start in 0..8 {
+    for near in [min_bits_for_vectors, 512, 4096, 8192] {
+      for end in near - 9..near + 18 {
+        before = [rng.next(), rng.next(), rng.next(), rng.next(), rng.next(), rng.next()]
+        expect agrees(before, bytes[..end.ceil_div(8)], start, end, stages)
+      }
+    }
+  }
+}
+
 test "every entry of the byte table is right" {
   for place in 0..8 {
     for byte in 0..256 {

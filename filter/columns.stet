@@ -1,0 +1,87 @@
+// The vector steps that work out what many bytes would put into empty integrators.
+//
+// 1. Look up each byte's own effect, rewound to just before its first bit. That fits in an i8.
+// 2. Multiply those by the spread from each byte to the end of its run, and add up the products in
+//    16 lanes. The processor multiplies bytes, so a spread is cut into base-256 digits, and each
+//    two digits of a stage get their own "column" of lanes.
+// 3. Add up each column's lanes, and put a stage's columns together in 64 bits.
+//
+// A column's total always fits in an i32, as the tests show from the tables of digits.
+
+must not panic
+
+import ./blocks { Block }
+import ./registers { Registers }
+import ./settings { max_stages }
+
+pub type Lanes = [i32; 16]
+pub type SignedBlock = [i8; 64]
+
+// Once it's rewound, a byte's first bit only affects stage 0, and its second only stages 0 and 1.
+// So tables of 64 entries will do, and a vector can hold one of those.
+pub inline fn rewound_effects<n>(bytes: Block) -> [SignedBlock; n] {
+  var effects: [SignedBlock; n] = [[0; 64]; n]
+  for k in 0..64 { effects[0][k] = i8(bytes[k].count_ones()) }
+  for stage in 1..n {
+    for k in 0..64 {
+      effect = six_bit_effects[stage][Int(bytes[k] & 63)]
+      effects[stage][k] = if stage == 1 and bytes[k] & 64 != 0 { effect -% 1 } else { effect }
+    }
+  }
+
+  effects
+}
+
+// Adds four products to each lane. With this shape it's a single instruction.
+pub inline fn add_products(edit lanes: Lanes, a: Block, b: SignedBlock) {
+  for k in 0..16 {
+    lanes[k] = lanes[k] +% (
+      i32(a[4 * k]) * i32(b[4 * k]) + i32(a[4 * k + 1]) * i32(b[4 * k + 1])
+        + i32(a[4 * k + 2]) * i32(b[4 * k + 2]) + i32(a[4 * k + 3]) * i32(b[4 * k + 3])
+    )
+  }
+}
+
+// Adds lanes that stand for 2^shift times as much.
+pub inline fn add_shifted<shift>(edit lanes: Lanes, more: Lanes) {
+  for k in 0..16 { lanes[k] = lanes[k] +% (more[k] <<% shift) }
+}
+
+// Adds up each 2^rounds neighboring lanes of the first `used` columns, and packs the totals, in
+// order, at the start.
+pub inline fn add_neighbors<rounds, size>(edit columns: [Lanes; size], used: Int) {
+  for round in 1..=rounds {
+    for row in 0..size / 2 {
+      if row << round < used {
+        columns[row] = pair_sums(columns[2 * row], columns[2 * row + 1])
+      }
+    }
+  }
+}
+
+inline fn pair_sums(a: Lanes, b: Lanes) -> Lanes {
+  var sums: Lanes = [0; 16]
+  for k in 0..16 {
+    sums[k] = if k < 8 { a[2 * k] +% a[2 * k + 1] } else { b[2 * k - 16] +% b[2 * k - 15] }
+  }
+
+  sums
+}
+
+// The rewound effect on each stage of each byte below 64.
+const six_bit_effects = make_six_bit_effects()
+
+fn make_six_bit_effects() -> [SignedBlock; max_stages] {
+  var effects: [SignedBlock; max_stages] = [[0; 64]; max_stages]
+  for byte in 0..64 {
+    var effect: Registers = [0; max_stages]
+    for bit in reverse 0..8 {
+      registers.step<max_stages>(edit effect, u64((byte >> bit) & 1))
+    }
+
+    for _ in 0..8 { registers.step_back(edit effect) }
+    for stage in 0..max_stages { effects[stage][byte] = i8.wrap(effect[stage]) }
+  }
+
+  effects
+}

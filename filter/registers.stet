@@ -1,0 +1,56 @@
+// The arithmetic of the integrators' registers, which are meant to wrap.
+//
+// They're linear, even as they wrap, so many bits can go in at once. Afterward each register holds
+// what it would if the bits had all been zeros, plus the bits' "effect", which is what they would
+// have put into empty registers.
+
+must not panic
+
+import ./settings { max_stages }
+
+pub type Registers = [u64; max_stages]
+
+// Takes one bit into the first n registers.
+pub inline fn step<n>(edit registers: Registers, bit: u64) {
+  registers[0] = registers[0] +% bit
+  for stage in 1..n { registers[stage] = registers[stage] +% registers[stage - 1] }
+}
+
+// Undoes a step whose bit was 0.
+pub fn step_back(edit registers: Registers) {
+  for stage in reverse 1..max_stages { registers[stage] = registers[stage] -% registers[stage - 1] }
+}
+
+// Over a run of bits, a register is added spread[d] times to the one that's d stages later. These
+// are the spreads of up to 64 bits, and of up to 512 bytes.
+pub const bit_spreads = make_spreads<65>(1)
+pub const byte_spreads = make_spreads<513>(8)
+
+fn make_spreads<size>(bits_apart: Int) -> [Registers; size] {
+  var rows: [Registers; size] = [[1, 0, 0, 0, 0, 0]; size]
+  for row in 1..size {
+    rows[row] = rows[row - 1]
+    for _ in 0..bits_apart { step<max_stages>(edit rows[row], 0) }
+  }
+
+  rows
+}
+
+// Returns the first n registers after a run of bits with that spread and that effect.
+pub inline fn advanced<n>(before: Registers, spread: Registers, effect: Registers) -> Registers {
+  // This is written out because, as a loop, it takes several times as long.
+  [a, b, c, d, e, f] = before
+  [_, s1, s2, s3, s4, s5] = spread
+  [
+    effect[0] +% a,
+    if n > 1 { effect[1] +% b +% a *% s1 } else { b },
+    if n > 2 { effect[2] +% c +% a *% s2 +% b *% s1 } else { c },
+    if n > 3 { effect[3] +% d +% a *% s3 +% b *% s2 +% c *% s1 } else { d },
+    if n > 4 { effect[4] +% e +% a *% s4 +% b *% s3 +% c *% s2 +% d *% s1 } else { e },
+    if n > 5 {
+      effect[5] +% f +% a *% s5 +% b *% s4 +% c *% s3 +% d *% s2 +% e *% s1
+    } else {
+      f
+    },
+  ]
+}

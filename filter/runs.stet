@@ -1,0 +1,112 @@
+// Works out with vectors what a run of up to 512 bytes would put into empty integrators. The top of
+// columns.stet explains how.
+
+must not panic
+
+import ./blocks { Block }
+import ./columns { Lanes, add_products, add_shifted }
+import ./registers { Registers, byte_spreads }
+import ./settings { max_stages }
+
+const max_blocks = 8
+pub const max_size = 64 * max_blocks
+
+// How many digits a spread can have, by the distance between its stages.
+const digit_counts = [1, 2, 3, 5, 6, 7]
+const max_digits = 7
+
+// Where each stage's columns start.
+const first_columns = [0, 1, 2, 4, 7, 10, 14]
+const max_columns = 14
+
+// Returns the effect of the bytes on the first n stages.
+pub inline fn effect<n>(bytes: [u8]) -> Registers {
+  require 1 <= bytes.size <= max_size
+
+  // Each digit has two sums, since a long chain of multiplications would hold up the loop.
+  var sums: [[[Lanes; 2]; max_digits]; n] = [[[[0; 16]; 2]; max_digits]; n]
+
+  // The blocks line up with the run's end. The first gets zeros in front, which have no effect.
+  var blocks_after = (bytes.size - 1) >> 6
+  var block = blocks.join([0; 64], blocks.load(bytes), 64 * (blocks_after + 1) - bytes.size)
+  loop {
+    invariant 0 <= blocks_after < max_blocks, 64 * blocks_after < bytes.size
+    decreases blocks_after
+
+    blocks.prefetch_ahead(bytes, bytes.size - 64 * blocks_after)
+    effects = columns.rewound_effects<n>(block)
+    for stage in 0..n {
+      for distance in 0..n {
+        for digit in 0..max_digits {
+          if distance <= stage and digit < digit_counts[distance] {
+            digits = spread_digits[blocks_after][distance][digit]
+            add_products(
+              edit sums[stage][digit][(stage - distance) / 2 % 2],
+              digits,
+              effects[stage - distance],
+            )
+          }
+        }
+      }
+    }
+
+    if blocks_after == 0 { break }
+    block = blocks.load(bytes[bytes.size - 64 * blocks_after..])
+    blocks_after -= 1
+  }
+
+  var totals: [Lanes; max_columns] = [[0; 16]; max_columns]
+  for stage in 0..n {
+    for digit in 0..max_digits {
+      if digit < digit_counts[stage] {
+        var sum = sums[stage][digit][0]
+        add_shifted<0>(edit sum, sums[stage][digit][1])
+        column = first_columns[stage] + digit / 2
+        if digit % 2 == 0 { totals[column] = sum } else { add_shifted<8>(edit totals[column], sum) }
+      }
+    }
+  }
+
+  columns.add_neighbors<4, max_columns>(edit totals, first_columns[n])
+  [
+    on_stage<0>(totals[0]),
+    on_stage<1>(totals[0]),
+    on_stage<2>(totals[0]),
+    on_stage<3>(totals[0]),
+    on_stage<4>(totals[0]),
+    on_stage<5>(totals[0]),
+  ]
+}
+
+inline fn on_stage<stage>(totals: Lanes) -> u64 {
+  var sum: u64 = 0
+  for pair in 0..(max_digits + 1) / 2 {
+    if 2 * pair < digit_counts[stage] {
+      sum = sum +% (u64.wrap(totals[first_columns[stage] + pair]) <<% (16 * pair))
+    }
+  }
+
+  sum
+}
+
+// The spread from the start of each byte to the end of the run, by how many blocks follow the
+// byte's own, by the distance between stages, and by digit.
+type SpreadDigits = [[[Block; max_digits]; max_stages]; max_blocks]
+
+const spread_digits = make_spread_digits()
+
+fn make_spread_digits() -> SpreadDigits {
+  var digits: SpreadDigits = [[[[0; 64]; max_digits]; max_stages]; max_blocks]
+  for blocks_after in 0..max_blocks {
+    for k in 0..64 {
+      spread = byte_spreads[64 * blocks_after + 64 - k]
+      for distance in 0..max_stages {
+        for digit in 0..max_digits {
+          digits[blocks_after][distance][digit][k] = u8.wrap(spread[distance] >> (8 * digit))
+        }
+      }
+    }
+  }
+
+  digits
+}

@@ -10,6 +10,8 @@ must not panic
 
 import ./filter/any_ratio
 import ./filter/correction
+import ./filter/long_periods
+import ./filter/packer { Packer }
 import ./filter/settings { Settings }
 
 // The density of ones in the stream, from 0 for none of them to max_weight for all.
@@ -21,7 +23,11 @@ pub type Refusal = settings.Refusal
 // push_bits works out this many weights at a time, on the stack.
 const batch_size = 64
 
-pub type Decimator { filter: any_ratio.Filter, weights_to_skip: Size }
+// These all give the same weights, and each is the quickest for some ratios. All but any_ratio take
+// only whole bytes, which the packer makes for them.
+type Filter = any_ratio(any_ratio.Filter) | long_periods(long_periods.Filter)
+
+pub type Decimator { filter: Filter, packer: Packer, weights_to_skip: Size }
 
 // Makes a filter that gives a weight for every `ratio` bits. The first comes after
 // (stages + 2) * ratio bits, since earlier ones would be too low.
@@ -30,19 +36,34 @@ pub fn Decimator.new(stages: Int, ratio: Int) -> Decimator fails Refusal {
   claim never allocates
 
   Decimator {
-    filter: any_ratio.Filter.new(Settings.new(stages, ratio)),
+    filter: quickest_filter(Settings.new(stages, ratio)),
+    packer: Packer.new(),
     // The combs are full after `stages` periods, and the correction needs two more after that.
     weights_to_skip: stages + 1,
   }
+}
+
+fn quickest_filter(chosen: Settings) -> Filter {
+  if long_periods.suits(chosen) { return :long_periods(long_periods.Filter.new(chosen)) }
+  :any_ratio(any_ratio.Filter.new(chosen))
 }
 
 // Takes in the next bytes of the stream, and returns the weights that they complete.
 pub fn Decimator.push(edit self, bytes: [u8]) -> List<Weight> {
   claim terminates
 
-  var weights = List<Weight>.filled(@filter.periods_in(8 * bytes.size), 0)
-  count = @filter.run(bytes, 0, 8 * bytes.size, edit weights)
-  if @weights_to_skip > 0 { weights.remove_range(0, @skip_early(count)) }
+  if @packer.count > 0 {
+    var weights = List<Weight>()
+    @push_bits(bytes, 0, 8 * bytes.size, weight => weights.push(weight))
+    return weights
+  }
+
+  var weights = match edit @filter {
+    :any_ratio(filter) => filter.push(bytes)
+    :long_periods(filter) => filter.push(bytes)
+  }
+
+  if @weights_to_skip > 0 { weights.remove_range(0, @skip_early(weights.size)) }
   weights
 }
 
@@ -75,9 +96,23 @@ fn Decimator.next_batch(
   claim never allocates
   claim terminates
 
-  start = at
-  at += Int(min(i128(end - at), i128(@filter.settings.ratio) * batch_size))
-  @filter.run(bytes, start, at, edit weights)
+  var count: Size = 0
+  match edit @filter {
+    :any_ratio(filter) => {
+      start = at
+      at += Int(min(i128(end - at), i128(filter.settings.ratio) * batch_size))
+      count = filter.run(bytes, start, at, edit weights)
+    }
+    :long_periods(filter) => @packer.pack(
+      bytes,
+      edit at,
+      end,
+      batch_size * long_periods.min_period_size,
+      packed => { count = filter.run(packed, edit weights) },
+    )
+  }
+
+  count
 }
 
 // Returns how many of the next `count` weights come too early, while the filter is still filling.

@@ -12,7 +12,7 @@ pub type Filter {
   pub readonly settings: Settings,
   integrators: Integrators,
   combs: Combs,
-  pub readonly bits_until_sum: Int,
+  bits_until_sum: Int,
 } where bits_until_sum >= 1
 
 pub fn Filter.new(settings: Settings) -> Filter {
@@ -24,12 +24,13 @@ pub fn Filter.new(settings: Settings) -> Filter {
   }
 }
 
-// Returns how many periods the next bit_count bits will complete.
-pub inline fn Filter.periods_in(self, bit_count: Int) -> Int {
-  require bit_count >= 0
-
-  if bit_count < @bits_until_sum { return 0 }
-  (bit_count - @bits_until_sum) / @settings.ratio + 1
+// Takes in the bytes, and returns a weight for each period that they complete.
+pub fn Filter.push(edit self, bytes: [u8]) -> List<Weight> {
+  beyond_sum = 8 * bytes.size - @bits_until_sum
+  var weights = List<Weight>()
+  if beyond_sum >= 0 { weights.grow_by(beyond_sum / @settings.ratio + 1, 0) }
+  _ = @run(bytes, 0, 8 * bytes.size, edit weights)
+  weights
 }
 
 // Takes in bits start..end, writes a weight for each period that they complete, and returns how
@@ -45,8 +46,6 @@ pub inline fn Filter.run(
   proved require end - start < @bits_until_sum + weights.size * @settings.ratio
 
   claim result <= weights.size
-  claim never allocates
-  claim terminates
 
   match @settings.stages {
     1 => @run_stages<1>(bytes, start, end, edit weights)

@@ -43,7 +43,10 @@ simd fn Integrators.add_many_bits<n>(edit self, bytes: [u8], start: Int, end: In
 
   first_byte = (start + 7) / 8
   @add_part_byte<n>(bytes[start / 8], 8 * first_byte - start)
-  @add_bytes<n>(bytes[first_byte..end / 8])
+  for at in first_byte..end / 8 by runs.max_size {
+    @add_run<n>(bytes[at..min(at + runs.max_size, end / 8)])
+  }
+
   if end % 8 > 0 { @add_part_byte<n>(bytes[end / 8] >> (8 - end % 8), end % 8) }
 }
 
@@ -56,16 +59,11 @@ inline fn Integrators.add_part_byte<n>(edit self, byte: u8, count: Int) {
   }
 }
 
-// Takes in whole bytes with vectors, so call it from a `simd fn`.
-pub inline fn Integrators.add_bytes<n>(edit self, bytes: [u8]) {
-  var at: Size = 0
-  while at < bytes.size {
-    decreases bytes.size - at
+// Takes in a run of whole bytes with vectors, so call it from a `simd fn`.
+pub inline fn Integrators.add_run<n>(edit self, run: [u8]) {
+  require 1 <= run.size <= runs.max_size
 
-    size = min(bytes.size - at, runs.max_size)
-    @registers = advanced<n>(@registers, byte_spreads[size], runs.effect<n>(bytes[at..at + size]))
-    at += size
-  }
+  @registers = advanced<n>(@registers, byte_spreads[run.size], runs.effect<n>(run))
 }
 
 inline fn after_range<n>(before: Registers, bytes: [u8], start: Int, end: Int) -> Registers {

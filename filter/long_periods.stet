@@ -1,0 +1,111 @@
+// A filter for periods that are a few dozen whole bytes or more. It takes whole bytes.
+
+must not panic
+
+import ./blocks
+import ./combs { Combs }
+import ./correction { Weight }
+import ./integrators { Integrators }
+import ./runs
+import ./settings { Settings }
+
+pub const min_period_size = 25
+
+pub fn suits(settings: Settings) -> Bool {
+  settings.ratio % 8 == 0 and settings.ratio >= 8 * min_period_size
+}
+
+// A run has a fixed cost, so small chunks that complete no period wait here until they make a long
+// one. The cascade hasn't seen them yet.
+pub type Filter { cascade: Cascade, waiting: [u8; runs.max_size], waiting_size: Size }
+  where waiting_size <= runs.max_size, waiting_size < cascade.bytes_until_sum
+
+type Cascade {
+  settings: Settings,
+  period_size: Int,
+  integrators: Integrators,
+  combs: Combs,
+  bytes_until_sum: Int,
+} where period_size >= min_period_size, bytes_until_sum >= 1
+
+pub fn Filter.new(settings: Settings) -> Filter {
+  require suits(settings)
+
+  period_size = settings.ratio / 8
+  cascade = Cascade {
+    settings,
+    period_size,
+    integrators: Integrators.new(),
+    combs: Combs.new(),
+    bytes_until_sum: period_size,
+  }
+
+  Filter { cascade, waiting: [0; runs.max_size], waiting_size: 0 }
+}
+
+// Takes in the bytes, and returns a weight for each period that they complete.
+pub inline fn Filter.push(edit self, bytes: [u8]) -> List<Weight> {
+  beyond_sum = @waiting_size + bytes.size - @cascade.bytes_until_sum
+  var weights = List<Weight>()
+  if beyond_sum >= 0 { weights.grow_by(beyond_sum / @cascade.period_size + 1, 0) }
+  _ = @run(bytes, edit weights)
+  weights
+}
+
+// Like push, but writes the weights to the start of a slice, and returns how many there are.
+pub inline fn Filter.run(edit self, bytes: [u8], edit weights: [Weight]) -> Size {
+  proved require @waiting_size + bytes.size
+    < @cascade.bytes_until_sum + weights.size * @cascade.period_size
+
+  claim result <= weights.size
+
+  can_wait =
+    @waiting_size + bytes.size < @cascade.bytes_until_sum and bytes.size <= runs.max_size / 2
+  if @waiting_size > 0 and not (can_wait and @waiting_size + bytes.size <= runs.max_size) {
+    size = replace(edit @waiting_size, 0)
+    _ = @cascade.run(@waiting[..size], edit weights[..0])
+  }
+
+  if not can_wait { return @cascade.run(bytes, edit weights) }
+
+  blocks.prefetch_ahead(bytes, 0)
+  blocks.prefetch_ahead(bytes, 64)
+  @waiting[@waiting_size..@waiting_size + bytes.size].copy_from(bytes)
+  @waiting_size += bytes.size
+  0
+}
+
+inline fn Cascade.run(edit self, bytes: [u8], edit weights: [Weight]) -> Size {
+  match @settings.stages {
+    1 => @run_stages<1>(bytes, edit weights)
+    2 => @run_stages<2>(bytes, edit weights)
+    3 => @run_stages<3>(bytes, edit weights)
+    4 => @run_stages<4>(bytes, edit weights)
+    5 => @run_stages<5>(bytes, edit weights)
+    else => @run_stages<6>(bytes, edit weights)
+  }
+}
+
+simd fn Cascade.run_stages<n>(edit self, bytes: [u8], edit weights: [Weight]) -> Size {
+  proved require bytes.size < @bytes_until_sum + weights.size * @period_size
+
+  var at: Size = 0, count: Size = 0
+  while at < bytes.size {
+    invariant count <= weights.size
+    invariant bytes.size - at < @bytes_until_sum + (weights.size - count) * @period_size
+    decreases bytes.size - at
+
+    size = min(min(@bytes_until_sum, bytes.size - at), runs.max_size)
+    @integrators.add_run<n>(bytes[at..at + size])
+    at += size
+    if size < @bytes_until_sum {
+      @bytes_until_sum -= size
+    } else {
+      @bytes_until_sum = @period_size
+      weights[count] = @combs.weigh<n>(@integrators.output<n>(), @settings.gain)
+      count += 1
+    }
+  }
+
+  count
+}

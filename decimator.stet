@@ -13,6 +13,7 @@ import ./filter/correction
 import ./filter/long_periods
 import ./filter/packer { Packer }
 import ./filter/settings { Settings }
+import ./filter/short_periods
 
 // The density of ones in the stream, from 0 for none of them to max_weight for all.
 pub type Weight = correction.Weight
@@ -25,7 +26,10 @@ const batch_size = 64
 
 // These all give the same weights, and each is the quickest for some ratios. All but any_ratio take
 // only whole bytes, which the packer makes for them.
-type Filter = any_ratio(any_ratio.Filter) | long_periods(long_periods.Filter)
+type Filter =
+  | any_ratio(any_ratio.Filter)
+  | long_periods(long_periods.Filter)
+  | short_periods(short_periods.Filter)
 
 pub type Decimator { filter: Filter, packer: Packer, weights_to_skip: Size }
 
@@ -44,6 +48,7 @@ pub fn Decimator.new(stages: Int, ratio: Int) -> Decimator fails Refusal {
 }
 
 fn quickest_filter(chosen: Settings) -> Filter {
+  if short_periods.suits(chosen) { return :short_periods(short_periods.Filter.new(chosen)) }
   if long_periods.suits(chosen) { return :long_periods(long_periods.Filter.new(chosen)) }
   :any_ratio(any_ratio.Filter.new(chosen))
 }
@@ -61,6 +66,7 @@ pub fn Decimator.push(edit self, bytes: [u8]) -> List<Weight> {
   var weights = match edit @filter {
     :any_ratio(filter) => filter.push(bytes)
     :long_periods(filter) => filter.push(bytes)
+    :short_periods(filter) => filter.push(bytes)
   }
 
   if @weights_to_skip > 0 { weights.remove_range(0, @skip_early(weights.size)) }
@@ -108,6 +114,13 @@ fn Decimator.next_batch(
       edit at,
       end,
       batch_size * long_periods.min_period_size,
+      packed => { count = filter.run(packed, edit weights) },
+    )
+    :short_periods(filter) => @packer.pack(
+      bytes,
+      edit at,
+      end,
+      batch_size * short_periods.min_period_size,
       packed => { count = filter.run(packed, edit weights) },
     )
   }

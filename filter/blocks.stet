@@ -30,4 +30,8 @@ pub inline fn join(before: Block, after: Block, count: BlockSize) -> Block {
 
 // Asks for the bytes that will be needed a while after bytes[at]. They may be past the end, which
 // is harmless, and where a caller's next chunks often are.
-pub inline fn prefetch_ahead(bytes: [u8], at: Size) { bytes.prefetch(at + 2048) }
+pub inline fn prefetch_ahead(bytes: [u8], at: Int) {
+  require at <= bytes.size + 2048
+
+  bytes.prefetch(at + 2048)
+}

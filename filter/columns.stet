@@ -68,6 +68,17 @@ inline fn pair_sums(a: Lanes, b: Lanes) -> Lanes {
   sums
 }
 
+// Cuts the spread for place k of a block into digits, which are by distance and then lowest first.
+pub fn set_digits<count>(edit digits: [[Block; count]; max_stages], k: Int, spread: Registers) {
+  require 0 <= k < 64
+
+  for distance in 0..max_stages {
+    for digit in 0..count {
+      digits[distance][digit][k] = u8.wrap(spread[distance] >> (8 * digit))
+    }
+  }
+}
+
 // The rewound effect on each stage of each byte below 64.
 const six_bit_effects = make_six_bit_effects()
 

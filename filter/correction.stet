@@ -49,10 +49,38 @@ pub inline fn corrected_weight(sums: [u64; 3], stages: Stages, gain: Gain) -> We
 
 // Returns the weight for a corrected level. 3 divides both max_weight and tap_total, and canceling
 // it makes room for a larger gain. It also leaves only a shift if the gain is a power of two.
-pub inline fn small_weight(level: u64, gain: Gain) -> Weight {
+inline fn small_weight(level: u64, gain: Gain) -> Weight {
   require gain <= max_small_gain, level <= tap_total * gain
 
   Int((level * (max_weight / 3) + gain * (tap_total / 6)) / (gain * (tap_total / 3)))
+}
+
+// Like corrected_weight for n stages and a gain of 2^gain_bits, in a form that suits vectors. The
+// taps can wrap on the way, like the combs before them, since true sums give a level that fits.
+pub inline fn wide_weight<n, gain_bits>(oldest: u64, middle: u64, newest: u64) -> Weight {
+  tested claim if max(oldest, max(middle, newest)) <= 1 << gain_bits {
+    result == corrected_weight([oldest, middle, newest], n, 1 << gain_bits)
+  }
+
+  corrected = Int.wrap(middle *% u64(tap_total + 2 * n) -% (oldest +% newest) *% u64(n))
+  level = u64(corrected.clamp(0, tap_total << gain_bits))
+  if 1 << gain_bits <= max_small_gain {
+    small_weight(level, 1 << gain_bits)
+  } else {
+    // This is small_weight's sum without its low 32 bits, which its division would drop.
+    high = (level >> 32) * (max_weight / 3) + (((level & 0xffff_ffff) * (max_weight / 3)) >> 32)
+    Int((high + (1 << (gain_bits - 30))) >> (gain_bits - 29))
+  }
+}
+
+// The same in 32 bits, for a gain of up to 2^24.
+pub inline fn narrow_weight<n, gain_bits>(oldest: u32, middle: u32, newest: u32) -> Weight {
+  tested claim if max(oldest, max(middle, newest)) <= 1 << gain_bits {
+    result == corrected_weight([oldest, middle, newest], n, 1 << gain_bits)
+  }
+
+  corrected = i32.wrap(middle *% u32(tap_total + 2 * n) -% (oldest +% newest) *% u32(n))
+  small_weight(u32(corrected.clamp(0, i32(tap_total << gain_bits))), 1 << gain_bits)
 }
 
 // Says that weight is part / whole of the twenty-bit scale, to the nearest count. A tie rounds up.

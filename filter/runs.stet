@@ -99,12 +99,7 @@ fn make_spread_digits() -> SpreadDigits {
   var digits: SpreadDigits = [[[[0; 64]; max_digits]; max_stages]; max_blocks]
   for blocks_after in 0..max_blocks {
     for k in 0..64 {
-      spread = byte_spreads[64 * blocks_after + 64 - k]
-      for distance in 0..max_stages {
-        for digit in 0..max_digits {
-          digits[blocks_after][distance][digit][k] = u8.wrap(spread[distance] >> (8 * digit))
-        }
-      }
+      columns.set_digits(edit digits[blocks_after], k, byte_spreads[64 * blocks_after + 64 - k])
     }
   }
 

@@ -11,6 +11,7 @@ must not panic
 import ./filter/any_ratio
 import ./filter/correction
 import ./filter/long_periods
+import ./filter/medium_periods
 import ./filter/packer { Packer }
 import ./filter/settings { Settings }
 import ./filter/short_periods
@@ -29,6 +30,7 @@ const batch_size = 64
 type Filter =
   | any_ratio(any_ratio.Filter)
   | long_periods(long_periods.Filter)
+  | medium_periods(medium_periods.Filter)
   | short_periods(short_periods.Filter)
 
 pub type Decimator { filter: Filter, packer: Packer, weights_to_skip: Size }
@@ -49,6 +51,7 @@ pub fn Decimator.new(stages: Int, ratio: Int) -> Decimator fails Refusal {
 
 fn quickest_filter(chosen: Settings) -> Filter {
   if short_periods.suits(chosen) { return :short_periods(short_periods.Filter.new(chosen)) }
+  if medium_periods.suits(chosen) { return :medium_periods(medium_periods.Filter.new(chosen)) }
   if long_periods.suits(chosen) { return :long_periods(long_periods.Filter.new(chosen)) }
   :any_ratio(any_ratio.Filter.new(chosen))
 }
@@ -66,6 +69,7 @@ pub fn Decimator.push(edit self, bytes: [u8]) -> List<Weight> {
   var weights = match edit @filter {
     :any_ratio(filter) => filter.push(bytes)
     :long_periods(filter) => filter.push(bytes)
+    :medium_periods(filter) => filter.push(bytes)
     :short_periods(filter) => filter.push(bytes)
   }
 
@@ -114,6 +118,13 @@ fn Decimator.next_batch(
       edit at,
       end,
       batch_size * long_periods.min_period_size,
+      packed => { count = filter.run(packed, edit weights) },
+    )
+    :medium_periods(filter) => @packer.pack(
+      bytes,
+      edit at,
+      end,
+      batch_size * medium_periods.min_period_size,
       packed => { count = filter.run(packed, edit weights) },
     )
     :short_periods(filter) => @packer.pack(

@@ -46,8 +46,8 @@ test "the weights are those of the moving sums" (stages: AnyStages, ratio: Small
 
 // Each power of two and its neighbors, and other ratios around the sizes of words and vectors.
 const edge_ratios = [
-  1, 2, 7, 8, 32, 63, 64, 65, 127, 128, 129, 200, 255, 256, 257, 504, 511, 512, 513, 520, 1000,
-  1023, 1024, 1025, 1032, 1625,
+  1, 2, 7, 8, 32, 56, 63, 64, 65, 72, 127, 128, 129, 200, 255, 256, 257, 504, 511, 512, 513, 520,
+  1000, 1023, 1024, 1025, 1032, 1624, 1625,
 ]
 
 test "any ratio gives the same weights in chunks of any size" {

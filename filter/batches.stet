@@ -1,29 +1,34 @@
 // Works out with vectors what each "step" of a batch would put into empty integrators. The top of
 // columns.stet explains how. A wide batch has eight steps of 8, 16 or 32 bytes, whose effects are
-// u64s. A narrow one has sixteen steps of 8 bytes, whose effects are u32s.
+// u64s. A narrow one has sixteen steps of 8 bytes, whose effects are u32s. A longer step goes
+// alone.
 
 must not panic
 
 import ./blocks { Block }
 import ./columns { Lanes, SignedBlock, add_products }
-import ./registers { byte_spreads }
+import ./registers { Registers, byte_spreads }
 import ./settings { max_stages }
 
 // A batch is shuffled so that each of its blocks has `width` bytes from every step. Then all of a
-// step's products land in the same lane, or pair of lanes.
+// step's products land in the same lanes.
 data Shape { width: Int, block_count: Int }
 
-// The first three are wide, and their index is their `scale`.
+// The first three are wide, and their index is their `scale`. Then come the narrow one, and single
+// steps of one block and of two.
 const shapes = [
   Shape { width: 8, block_count: 1 },
   Shape { width: 8, block_count: 2 },
   Shape { width: 8, block_count: 4 },
   Shape { width: 4, block_count: 2 },
+  Shape { width: 64, block_count: 1 },
+  Shape { width: 64, block_count: 2 },
 ]
 
+const shape_count = 6
 const narrow_shape = 3
 const max_blocks = 4
-const max_digits = 5
+const max_digits = 6
 
 // The rewound effects of each shuffled block on n stages.
 pub type Batch<n, block_count> { rewound: [[SignedBlock; n]; block_count] }
@@ -92,6 +97,31 @@ pub inline fn Batch.narrow_effects(self, stage: Int) -> [u32; 16] {
   effects
 }
 
+// Returns the effect of a single step that fills one or two blocks.
+pub inline fn single_effect<n, block_count>(bytes: [Block; block_count]) -> Registers {
+  batch = Batch<n, block_count>.of_shuffled(bytes)
+  var totals: [Lanes; 12] = [[0; 16]; 12]
+  for stage in 0..n {
+    at = first_columns[stage]
+    if stage < 3 {
+      // Any effect on the first three stages fits in an i32, so one column takes all their digits.
+      totals[at] = batch.column<narrow_shape + block_count, 0, 4>(stage)
+    } else {
+      totals[at] = batch.column<narrow_shape + block_count, 0, 2>(stage)
+      totals[at + 1] = batch.column<narrow_shape + block_count, 2, 4>(stage)
+      if stage > 3 {
+        totals[at + 2] = batch.column<narrow_shape + block_count, 4, 6>(stage)
+      }
+    }
+  }
+
+  columns.add_neighbors<4, 12>(edit totals, first_columns[n])
+  columns.effect_of(totals[0], first_columns)
+}
+
+// Where each stage's columns start, for a single step.
+const first_columns = [0, 1, 2, 3, 5, 8, 11]
+
 // Returns the part of the effects on a stage that comes from digits first..end of the spreads.
 inline fn Batch.column<n, block_count, shape, first, end>(self, stage: Int) -> Lanes {
   require 0 <= stage < n
@@ -136,12 +166,12 @@ inline fn pair_totals(lanes: Lanes) -> [u64; 8] {
 
 // The spread from the start of each byte to the end of its step, by shape, block, the distance
 // between stages, and digit.
-type SpreadDigits = [[[[Block; max_digits]; max_stages]; max_blocks]; 4]
+type SpreadDigits = [[[[Block; max_digits]; max_stages]; max_blocks]; shape_count]
 
 const spread_digits = make_spread_digits()
 
 fn make_spread_digits() -> SpreadDigits {
-  var digits: SpreadDigits = [[[[[0; 64]; max_digits]; max_stages]; max_blocks]; 4]
+  var digits: SpreadDigits = [[[[[0; 64]; max_digits]; max_stages]; max_blocks]; shape_count]
   for index, shape in shapes {
     for block in 0..shape.block_count {
       for k in 0..64 {
@@ -157,9 +187,9 @@ fn make_spread_digits() -> SpreadDigits {
 // How many of those digits have to be multiplied, since the rest are all zeros.
 const digit_counts = make_digit_counts()
 
-fn make_digit_counts() -> [[[Int; max_stages]; max_blocks]; 4] {
-  var counts = [[[0; max_stages]; max_blocks]; 4]
-  for shape in 0..4 {
+fn make_digit_counts() -> [[[Int; max_stages]; max_blocks]; shape_count] {
+  var counts = [[[0; max_stages]; max_blocks]; shape_count]
+  for shape in 0..shape_count {
     for block in 0..max_blocks {
       for distance, digits in spread_digits[shape][block] {
         if digits.find_last_where(row => row != [0; 64]) is some(last) {

@@ -1,5 +1,4 @@
 import random
-import ./registers { Registers }
 
 fn plain_effect(bytes: [u8]) -> Registers {
   var effect: Registers = [0; max_stages]
@@ -32,8 +31,17 @@ fn narrow_agrees(bytes: [u8]) -> Bool {
   [0, 1, 2, 3].all(stage => batch.narrow_effects(stage) == plain.map(step => u32(step[stage])))
 }
 
+fn single_agrees<count>(bytes: [u8]) -> Bool {
+  single_effect<max_stages, count>(blocks_of<count>(bytes)) == plain_effect(bytes[..64 * count])
+}
+
 fn every_shape_agrees(bytes: [u8]) -> Bool {
-  wide_agrees<0>(bytes) and wide_agrees<1>(bytes) and wide_agrees<2>(bytes) and narrow_agrees(bytes)
+  wide_agrees<0>(bytes)
+    and wide_agrees<1>(bytes)
+    and wide_agrees<2>(bytes)
+    and narrow_agrees(bytes)
+    and single_agrees<1>(bytes)
+    and single_agrees<2>(bytes)
 }
 
 test "each step has the effect of its bits, one at a time" (seed: Int) {

@@ -68,6 +68,29 @@ inline fn pair_sums(a: Lanes, b: Lanes) -> Lanes {
   sums
 }
 
+// Puts an effect together from the columns' totals, given where each stage's columns start.
+pub inline fn effect_of(totals: Lanes, first_columns: [Int; 7]) -> Registers {
+  [
+    on_stage(totals, first_columns[0], first_columns[1]),
+    on_stage(totals, first_columns[1], first_columns[2]),
+    on_stage(totals, first_columns[2], first_columns[3]),
+    on_stage(totals, first_columns[3], first_columns[4]),
+    on_stage(totals, first_columns[4], first_columns[5]),
+    on_stage(totals, first_columns[5], first_columns[6]),
+  ]
+}
+
+// A column can be negative, since rewound effects can, but a stage's sum never is.
+inline fn on_stage(totals: Lanes, first: Int, end: Int) -> u64 {
+  require 0 <= first < end <= 16
+
+  var sum = Int(totals[first])
+  if first + 1 < end { sum = sum +% (Int(totals[first + 1]) <<% 16) }
+  if first + 2 < end { sum = sum +% (Int(totals[first + 2]) <<% 32) }
+  if first + 3 < end { sum = sum +% (Int(totals[first + 3]) <<% 48) }
+  u64.wrap(sum)
+}
+
 // Cuts the spread for place k of a block into digits, which are by distance and then lowest first.
 pub fn set_digits<count>(edit digits: [[Block; count]; max_stages], k: Int, spread: Registers) {
   require 0 <= k < 64

@@ -6,6 +6,7 @@
 
 must not panic
 
+import hint
 import ./settings { Gain, Stages }
 
 const tap_total = 24
@@ -37,6 +38,11 @@ pub inline fn corrected_weight(sums: [u64; 3], stages: Stages, gain: Gain) -> We
     return small_weight(u64(level_64.clamp(0, tap_total * Int(gain))), gain)
   }
 
+  large_weight(sums, stages, gain)
+}
+
+fn large_weight(sums: [u64; 3], stages: Stages, gain: Gain) -> Weight {
+  hint.no_inline()
   corrected = i128(sums[1]) * (tap_total + 2 * stages) - (i128(sums[0]) + sums[2]) * stages
   full_scale = i128(gain) * tap_total
 

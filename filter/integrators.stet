@@ -3,7 +3,7 @@
 
 must not panic
 
-import ./registers { Registers, advanced, bit_spreads, byte_spreads, step }
+import ./registers { Registers, advance, bit_spreads, byte_spreads, step }
 import ./runs
 import ./settings { max_stages }
 
@@ -32,7 +32,7 @@ pub inline fn Integrators.add_bits<n>(edit self, bytes: [u8], start: Int, end: I
       step<n>(edit @registers, u64((bytes[at / 8] >> (7 - at % 8)) & 1))
     }
   } else if end - start < min_bits_for_vectors {
-    @registers = after_range<n>(@registers, bytes, start, end)
+    add_words<n>(edit @registers, bytes, start, end)
   } else {
     @add_many_bits<n>(bytes, start, end)
   }
@@ -55,7 +55,7 @@ inline fn Integrators.add_part_byte<n>(edit self, byte: u8, count: Int) {
   require 0 <= count < 8
 
   if count > 0 {
-    @registers = after_word<n>(@registers, u64(byte) & ((1 << count) - 1), count)
+    add_word<n>(edit @registers, u64(byte) & ((1 << count) - 1), count)
   }
 }
 
@@ -63,35 +63,38 @@ inline fn Integrators.add_part_byte<n>(edit self, byte: u8, count: Int) {
 pub inline fn Integrators.add_run<n>(edit self, run: [u8]) {
   require 1 <= run.size <= runs.max_size
 
-  @registers = advanced<n>(@registers, byte_spreads[run.size], runs.effect<n>(run))
+  @add_effect<n>(byte_spreads[run.size], runs.effect<n>(run))
 }
 
-inline fn after_range<n>(before: Registers, bytes: [u8], start: Int, end: Int) -> Registers {
+// Takes in bits that have that spread and that effect.
+pub inline fn Integrators.add_effect<n>(edit self, spread: Registers, effect: Registers) {
+  advance<n>(edit @registers, spread, effect)
+}
+
+inline fn add_words<n>(edit state: Registers, bytes: [u8], start: Int, end: Int) {
   require 0 <= start <= end <= 8 * bytes.size
 
-  var state = before, at = start
+  var at = start
   while at < end {
     decreases end - at
 
     skipped = at % 8
     if skipped == 0 and end - at >= 64 {
-      state = after_word<n>(state, bytes.load_be64(at / 8), 64)
+      add_word<n>(edit state, bytes.load_be64(at / 8), 64)
       at += 64
     } else {
       // This stops at a byte's edge if it can, so that whole words can follow.
       count = min(64 - skipped, end - at)
       window = bytes[at / 8..].load_le64_padded().swap_bytes()
-      state = after_word<n>(state, (window <<% skipped) >> (64 - count), count)
+      add_word<n>(edit state, (window <<% skipped) >> (64 - count), count)
       at += count
     }
   }
-
-  state
 }
 
-// Returns the first n registers after they take in the low `count` bits of word, highest first. The
-// word's other bits must be 0.
-inline fn after_word<n>(before: Registers, word: u64, count: BitCount) -> Registers {
+// Takes the low `count` bits of word into the first n registers, highest first. The word's other
+// bits must be 0.
+inline fn add_word<n>(edit state: Registers, word: u64, count: BitCount) {
   var packed = Packed { low: 0, high: 0 }
   for place in 0..8 {
     byte = u8.wrap(word >> (8 * place))
@@ -99,7 +102,7 @@ inline fn after_word<n>(before: Registers, word: u64, count: BitCount) -> Regist
     if n > 4 { packed.high = packed.high +% byte_effects.high[place][byte] }
   }
 
-  advanced<n>(before, bit_spreads[count], packed.unpack())
+  advance<n>(edit state, bit_spreads[count], packed.unpack())
 }
 
 // What one word puts into empty registers, with several to a u64 so that one addition serves them

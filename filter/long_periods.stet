@@ -1,4 +1,4 @@
-// A filter for periods that are a few dozen whole bytes or more. It takes whole bytes.
+// A filter for periods of whole bytes that are longer than two blocks. It takes whole bytes.
 
 must not panic
 
@@ -9,7 +9,7 @@ import ./integrators { Integrators }
 import ./runs
 import ./settings { Settings }
 
-pub const min_period_size = 25
+pub const min_period_size = 129
 
 pub fn suits(settings: Settings) -> Bool {
   settings.ratio % 8 == 0 and settings.ratio >= 8 * min_period_size

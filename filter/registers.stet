@@ -36,21 +36,23 @@ fn make_spreads<size>(bits_apart: Int) -> [Registers; size] {
   rows
 }
 
-// Returns the first n registers after a run of bits with that spread and that effect.
-pub inline fn advanced<n>(before: Registers, spread: Registers, effect: Registers) -> Registers {
+// Takes a run of bits with that spread and that effect into the first n registers.
+pub inline fn advance<n>(edit registers: Registers, spread: Registers, effect: Registers) {
   // This is written out because, as a loop, it takes several times as long.
-  [a, b, c, d, e, f] = before
+  [a, b, c, d, e, f] = registers
   [_, s1, s2, s3, s4, s5] = spread
-  [
-    effect[0] +% a,
-    if n > 1 { effect[1] +% b +% a *% s1 } else { b },
-    if n > 2 { effect[2] +% c +% a *% s2 +% b *% s1 } else { c },
-    if n > 3 { effect[3] +% d +% a *% s3 +% b *% s2 +% c *% s1 } else { d },
-    if n > 4 { effect[4] +% e +% a *% s4 +% b *% s3 +% c *% s2 +% d *% s1 } else { e },
-    if n > 5 {
-      effect[5] +% f +% a *% s5 +% b *% s4 +% c *% s3 +% d *% s2 +% e *% s1
-    } else {
-      f
-    },
-  ]
+  registers[0] = effect[0] +% a
+  if n > 1 { registers[1] = effect[1] +% b +% a *% s1 }
+  if n > 2 { registers[2] = effect[2] +% c +% a *% s2 +% b *% s1 }
+  if n > 3 {
+    registers[3] = effect[3] +% d +% a *% s3 +% b *% s2 +% c *% s1
+  }
+
+  if n > 4 {
+    registers[4] = effect[4] +% e +% a *% s4 +% b *% s3 +% c *% s2 +% d *% s1
+  }
+
+  if n > 5 {
+    registers[5] = effect[5] +% f +% a *% s5 +% b *% s4 +% c *% s3 +% d *% s2 +% e *% s1
+  }
 }

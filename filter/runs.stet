@@ -68,25 +68,7 @@ pub inline fn effect<n>(bytes: [u8]) -> Registers {
   }
 
   columns.add_neighbors<4, max_columns>(edit totals, first_columns[n])
-  [
-    on_stage<0>(totals[0]),
-    on_stage<1>(totals[0]),
-    on_stage<2>(totals[0]),
-    on_stage<3>(totals[0]),
-    on_stage<4>(totals[0]),
-    on_stage<5>(totals[0]),
-  ]
-}
-
-inline fn on_stage<stage>(totals: Lanes) -> u64 {
-  var sum: u64 = 0
-  for pair in 0..(max_digits + 1) / 2 {
-    if 2 * pair < digit_counts[stage] {
-      sum = sum +% (u64.wrap(totals[first_columns[stage] + pair]) <<% (16 * pair))
-    }
-  }
-
-  sum
+  columns.effect_of(totals[0], first_columns)
 }
 
 // The spread from the start of each byte to the end of the run, by how many blocks follow the

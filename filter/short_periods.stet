@@ -17,11 +17,11 @@ pub fn suits(settings: Settings) -> Bool { settings.ratio is 64 | 128 | 256 }
 
 // A period has 8 << scale bytes.
 type Scale = Int where 0 <= it <= 2
+type WaitingSize = Int where 0 <= it < 32
 
 // The integrators only take whole periods. The bytes of an unfinished one wait at the end of
 // `recent`, which has the stream's latest 64.
-pub type Filter { stages: Stages, scale: Scale, saved: Saved, recent: Block, waiting_size: Size }
-  where waiting_size < 8 << scale
+pub type Filter { stages: Stages, scale: Scale, saved: Saved, recent: Block, waiting_size: WaitingSize }
 
 pub fn Filter.new(settings: Settings) -> Filter {
   require suits(settings)
@@ -168,8 +168,6 @@ inline fn run_batch<n, scale, steps>(
 
 // Returns the first block of the waiting bytes and the chunk together, and keeps the chunk's end.
 inline fn Filter.start_chunk<scale>(edit self, bytes: [u8]) -> Block {
-  proved require @scale == scale
-
   head = blocks.load(bytes)
   first = blocks.join(@recent, head, @waiting_size)
   @recent = if bytes.size >= 64 {

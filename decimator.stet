@@ -22,7 +22,7 @@ pub const max_weight = correction.max_weight
 
 pub type Refusal = settings.Refusal
 
-// push_bits works out this many weights at a time, on the stack.
+// push_bits works out up to this many weights at a time.
 const batch_size = 64
 
 // These all give the same weights, and each is the quickest for some ratios. All but any_ratio take
@@ -33,7 +33,13 @@ type Filter =
   | medium_periods(medium_periods.Filter)
   | short_periods(short_periods.Filter)
 
-pub type Decimator { filter: Filter, packer: Packer, weights_to_skip: Size }
+pub type Decimator {
+  filter: Filter,
+  packer: Packer,
+  weights_to_skip: Size,
+  // This is push_bits' scratch space. Clearing one on the stack would double a tiny chunk's time.
+  batch: [Weight; batch_size],
+}
 
 // Makes a filter that gives a weight for every `ratio` bits. The first comes after
 // (stages + 2) * ratio bits, since earlier ones would be too low.
@@ -46,6 +52,7 @@ pub fn Decimator.new(stages: Int, ratio: Int) -> Decimator fails Refusal {
     packer: Packer.new(),
     // The combs are full after `stages` periods, and the correction needs two more after that.
     weights_to_skip: stages + 1,
+    batch: [0; batch_size],
   }
 }
 
@@ -82,24 +89,19 @@ pub fn Decimator.push(edit self, bytes: [u8]) -> List<Weight> {
 pub fn Decimator.push_bits(edit self, bytes: [u8], start: Int, end: Int, on_weight: fn(Weight)) {
   require 0 <= start <= end <= 8 * bytes.size
 
-  var at = start, weights: [Weight; batch_size] = [0; batch_size]
+  var at = start
   while at < end {
     decreases end - at
 
-    count = @next_batch(bytes, edit at, end, edit weights)
-    for weight in weights[@skip_early(count)..count] { on_weight(weight) }
+    count = @next_batch(bytes, edit at, end)
+    early = @skip_early(count)
+    for weight in @batch[early..count] { on_weight(weight) }
   }
 }
 
-// Takes in bits from `at` on, and returns how many weights it wrote. This is apart from push_bits
-// so that its claims put no limits on a caller's on_weight.
-fn Decimator.next_batch(
-  edit self,
-  bytes: [u8],
-  edit at: Int,
-  end: Int,
-  edit weights: [Weight; batch_size],
-) -> Size {
+// Takes in bits from `at` on, and returns how many weights it put in `batch`. This is apart from
+// push_bits so that its claims put no limits on a caller's on_weight.
+fn Decimator.next_batch(edit self, bytes: [u8], edit at: Int, end: Int) -> Size {
   require 0 <= at < end <= 8 * bytes.size
 
   claim old at < at <= end, result <= batch_size
@@ -111,28 +113,28 @@ fn Decimator.next_batch(
     :any_ratio(filter) => {
       start = at
       at += Int(min(i128(end - at), i128(filter.settings.ratio) * batch_size))
-      count = filter.run(bytes, start, at, edit weights)
+      count = filter.run(bytes, start, at, edit @batch)
     }
     :long_periods(filter) => @packer.pack(
       bytes,
       edit at,
       end,
       batch_size * long_periods.min_period_size,
-      packed => { count = filter.run(packed, edit weights) },
+      packed => { count = filter.run(packed, edit @batch) },
     )
     :medium_periods(filter) => @packer.pack(
       bytes,
       edit at,
       end,
       batch_size * medium_periods.min_period_size,
-      packed => { count = filter.run(packed, edit weights) },
+      packed => { count = filter.run(packed, edit @batch) },
     )
     :short_periods(filter) => @packer.pack(
       bytes,
       edit at,
       end,
       batch_size * short_periods.min_period_size,
-      packed => { count = filter.run(packed, edit weights) },
+      packed => { count = filter.run(packed, edit @batch) },
     )
   }
 

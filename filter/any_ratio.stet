@@ -25,7 +25,7 @@ pub fn Filter.new(settings: Settings) -> Filter {
 }
 
 // Takes in the bytes, and returns a weight for each period that they complete.
-pub fn Filter.push(edit self, bytes: [u8]) -> List<Weight> {
+pub inline fn Filter.push(edit self, bytes: [u8]) -> List<Weight> {
   beyond_sum = 8 * bytes.size - @bits_until_sum
   var weights = List<Weight>()
   if beyond_sum >= 0 { weights.grow_by(beyond_sum / @settings.ratio + 1, 0) }
@@ -69,7 +69,6 @@ fn Filter.run_stages<n>(
 
   claim result <= weights.size
 
-  var integrators = @integrators, combs = @combs
   var at = start, until_sum = @bits_until_sum, count: Size = 0
   while at < end {
     invariant until_sum >= 1, count <= weights.size
@@ -77,16 +76,16 @@ fn Filter.run_stages<n>(
     decreases end - at
 
     size = min(until_sum, end - at)
-    integrators.add_bits<n>(bytes, at, at + size)
+    @integrators.add_bits<n>(bytes, at, at + size)
     at += size
     until_sum -= size
     if until_sum == 0 {
-      weights[count] = combs.weigh<n>(integrators.output<n>(), @settings.gain)
+      weights[count] = @combs.weigh<n>(@integrators.output<n>(), @settings.gain)
       count += 1
       until_sum = @settings.ratio
     }
   }
 
-  (@integrators, @combs, @bits_until_sum) = (integrators, combs, until_sum)
+  @bits_until_sum = until_sum
   count
 }

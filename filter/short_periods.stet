@@ -21,7 +21,13 @@ type WaitingSize = Int where 0 <= it < 32
 
 // The integrators only take whole periods. The bytes of an unfinished one wait at the end of
 // `recent`, which has the stream's latest 64.
-pub type Filter { stages: Stages, scale: Scale, saved: Saved, recent: Block, waiting_size: WaitingSize }
+pub type Filter {
+  stages: Stages,
+  scale: Scale,
+  saved: Saved,
+  recent: Block,
+  waiting_size: WaitingSize,
+}
 
 pub fn Filter.new(settings: Settings) -> Filter {
   require suits(settings)

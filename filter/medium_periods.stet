@@ -7,7 +7,7 @@ import ./blocks { Block }
 import ./combs { Combs }
 import ./correction { Weight }
 import ./integrators { Integrators }
-import ./registers { byte_spreads }
+import ./registers { Registers, byte_spreads }
 import ./settings { Settings }
 
 pub const min_period_size = 8
@@ -104,27 +104,34 @@ simd fn Cascade.run_periods<n, block_count>(
   bytes: [u8],
   edit weights: [Weight],
 ) -> Size {
-  require 64 * (block_count - 1) < @period_size <= 64 * block_count
+  require 64 * (block_count - 1) < @period_size <= 64 * block_count, bytes.size >= @period_size
 
   size = @period_size
-  var at: Size = 0, count: Size = 0
-  while bytes.size - at >= size {
+  var at = size, count: Size = 0, next = effect_at<n, block_count>(bytes, 0, size)
+  loop {
     decreases bytes.size - at
 
-    // The blocks line up with the period's end. The first gets zeros in front, which have no
-    // effect.
-    first = blocks.join([0; 64], blocks.load(bytes[at..]), 64 * block_count - size)
-    var period: [Block; block_count] = [first; block_count]
-    if block_count == 2 {
-      period[block_count - 1] = blocks.load(bytes[at + size - 64..at + size])
-    }
-
-    for block in 0..block_count { blocks.prefetch_ahead(bytes, at + 64 * block) }
-
-    @integrators.add_effect<n>(byte_spreads[size], batches.single_effect<n, block_count>(period))
+    effect = next
+    is_last = bytes.size - at < size
+    if not is_last { next = effect_at<n, block_count>(bytes, at, size) }
+    @integrators.add_effect<n>(byte_spreads[size], effect)
     weights[count] = @combs.weigh<n>(@integrators.output<n>(), @settings.gain)
-    (at, count) = (at + size, count + 1)
+    count += 1
+    if is_last { return count }
+    at += size
+  }
+}
+
+inline fn effect_at<n, block_count>(bytes: [u8], at: Size, size: Int) -> Registers {
+  require 64 * (block_count - 1) < size <= 64 * block_count, at + size <= bytes.size
+
+  // The blocks line up with the period's end. The first gets zeros in front, which have no effect.
+  first = blocks.join([0; 64], blocks.load(bytes[at..]), 64 * block_count - size)
+  var period: [Block; block_count] = [first; block_count]
+  if block_count == 2 {
+    period[block_count - 1] = blocks.load(bytes[at + size - 64..at + size])
   }
 
-  count
+  for block in 0..block_count { blocks.prefetch_ahead(bytes, at + 64 * block) }
+  batches.single_effect<n, block_count>(period)
 }

@@ -119,8 +119,8 @@ pub inline fn single_effect<n, block_count>(bytes: [Block; block_count]) -> Regi
   columns.effect_of(totals[0], first_columns)
 }
 
-// Where each stage's columns start, for a single step.
-const first_columns = [0, 1, 2, 3, 5, 8, 11]
+// The columns of a single step.
+const first_columns: columns.FirstColumns = [0, 1, 2, 3, 5, 8, 11]
 
 // Returns the part of the effects on a stage that comes from digits first..end of the spreads.
 inline fn Batch.column<n, block_count, shape, first, end>(self, stage: Int) -> Lanes {

@@ -17,6 +17,10 @@ import ./settings { max_stages }
 pub type Lanes = [i32; 16]
 pub type SignedBlock = [i8; 64]
 
+// Where each stage's columns start, and where the last one's end.
+pub type FirstColumns = [Column; max_stages + 1]
+type Column = Int where 0 <= it < 16
+
 // Once it's rewound, a byte's first bit only affects stage 0, and its second only stages 0 and 1.
 // So tables of 64 entries will do, and a vector can hold one of those.
 pub inline fn rewound_effects<n>(bytes: Block) -> [SignedBlock; n] {
@@ -68,8 +72,8 @@ inline fn pair_sums(a: Lanes, b: Lanes) -> Lanes {
   sums
 }
 
-// Puts an effect together from the columns' totals, given where each stage's columns start.
-pub inline fn effect_of(totals: Lanes, first_columns: [Int; 7]) -> Registers {
+// Puts an effect together from the columns' totals.
+pub inline fn effect_of(totals: Lanes, first_columns: FirstColumns) -> Registers {
   [
     on_stage(totals, first_columns[0], first_columns[1]),
     on_stage(totals, first_columns[1], first_columns[2]),
@@ -81,9 +85,7 @@ pub inline fn effect_of(totals: Lanes, first_columns: [Int; 7]) -> Registers {
 }
 
 // A column can be negative, since rewound effects can, but a stage's sum never is.
-inline fn on_stage(totals: Lanes, first: Int, end: Int) -> u64 {
-  require 0 <= first < end <= 16
-
+inline fn on_stage(totals: Lanes, first: Column, end: Column) -> u64 {
   var sum = Int(totals[first])
   if first + 1 < end { sum = sum +% (Int(totals[first + 1]) <<% 16) }
   if first + 2 < end { sum = sum +% (Int(totals[first + 2]) <<% 32) }

@@ -24,12 +24,12 @@ const max_small_gain = 1 << 41
 pub inline fn corrected_weight(sums: [u64; 3], stages: Stages, gain: Gain) -> Weight {
   spec level = 24 * sums[1] + stages * (2 * sums[1] - sums[0] - sums[2])
 
-  tested claim if 0 <= level <= 24 * gain { is_nearest_weight(result, level, 24 * gain) }
-  tested claim if level < 0 { result == 0 }
-  tested claim if level > 24 * gain { result == 1_048_575 }
+  claim if 0 <= level <= 24 * gain { is_nearest_weight(result, level, 24 * gain) }
+  claim if level < 0 { result == 0 }
+  claim if level > 24 * gain { result == 1_048_575 }
 
   // The correction never biases a steady load, or one that changes at a steady rate.
-  tested claim if sums[1] - sums[0] == sums[2] - sums[1] and sums[1] <= gain {
+  claim if sums[1] - sums[0] == sums[2] - sums[1] and sums[1] <= gain {
     is_nearest_weight(result, sums[1], gain)
   }
 
@@ -64,7 +64,7 @@ inline fn small_weight(level: u64, gain: Gain) -> Weight {
 // Like corrected_weight for n stages and a gain of 2^gain_bits, in a form that suits vectors. The
 // taps can wrap on the way, like the combs before them, since true sums give a level that fits.
 pub inline fn wide_weight<n, gain_bits>(oldest: u64, middle: u64, newest: u64) -> Weight {
-  tested claim if max(oldest, max(middle, newest)) <= 1 << gain_bits {
+  claim if max(oldest, max(middle, newest)) <= 1 << gain_bits {
     result == corrected_weight([oldest, middle, newest], n, 1 << gain_bits)
   }
 
@@ -81,7 +81,7 @@ pub inline fn wide_weight<n, gain_bits>(oldest: u64, middle: u64, newest: u64) -
 
 // The same in 32 bits, for a gain of up to 2^24.
 pub inline fn narrow_weight<n, gain_bits>(oldest: u32, middle: u32, newest: u32) -> Weight {
-  tested claim if max(oldest, max(middle, newest)) <= 1 << gain_bits {
+  claim if max(oldest, max(middle, newest)) <= 1 << gain_bits {
     result == corrected_weight([oldest, middle, newest], n, 1 << gain_bits)
   }
 

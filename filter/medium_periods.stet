@@ -105,10 +105,15 @@ simd fn Cascade.run_periods<n, block_count>(
   edit weights: [Weight],
 ) -> Size {
   require 64 * (block_count - 1) < @period_size <= 64 * block_count, bytes.size >= @period_size
+  proved require bytes.size < (weights.size + 1) * @period_size
+
+  claim result <= weights.size, @period_size == old @period_size
+  claim result * @period_size <= bytes.size < (result + 1) * @period_size
 
   size = @period_size
   var at = size, count: Size = 0, next = effect_at<n, block_count>(bytes, 0, size)
   loop {
+    invariant at == (count + 1) * size, at <= bytes.size
     decreases bytes.size - at
 
     effect = next

@@ -15,8 +15,7 @@ pub const max_size = 64 * max_blocks
 const digit_counts = [1, 2, 3, 5, 6, 7]
 const max_digits = 7
 
-// Where each stage's columns start.
-const first_columns = [0, 1, 2, 4, 7, 10, 14]
+const first_columns: columns.FirstColumns = [0, 1, 2, 4, 7, 10, 14]
 const max_columns = 14
 
 // Returns the effect of the bytes on the first n stages.

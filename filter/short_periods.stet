@@ -28,6 +28,7 @@ pub type Filter {
   recent: Block,
   waiting_size: WaitingSize,
 }
+  claim @waiting_size < 8 << @scale
 
 pub fn Filter.new(settings: Settings) -> Filter {
   require suits(settings)
@@ -174,6 +175,8 @@ inline fn run_batch<n, scale, steps>(
 
 // Returns the first block of the waiting bytes and the chunk together, and keeps the chunk's end.
 inline fn Filter.start_chunk<scale>(edit self, bytes: [u8]) -> Block {
+  proved require @scale == scale
+
   head = blocks.load(bytes)
   first = blocks.join(@recent, head, @waiting_size)
   @recent = if bytes.size >= 64 {

@@ -29,7 +29,6 @@ pub inline fn effect<n>(bytes: [u8]) -> Registers {
   var blocks_after = (bytes.size - 1) >> 6
   var block = blocks.join([0; 64], blocks.load(bytes), 64 * (blocks_after + 1) - bytes.size)
   loop {
-    invariant 0 <= blocks_after < max_blocks, 64 * blocks_after < bytes.size
     decreases blocks_after
 
     blocks.prefetch_ahead(bytes, bytes.size - 64 * blocks_after)

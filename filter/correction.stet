@@ -6,7 +6,6 @@
 
 must not panic
 
-import hint
 import ./settings { Gain, Stages }
 
 const tap_total = 24
@@ -42,7 +41,6 @@ pub inline fn corrected_weight(sums: [u64; 3], stages: Stages, gain: Gain) -> We
 }
 
 fn large_weight(sums: [u64; 3], stages: Stages, gain: Gain) -> Weight {
-  hint.no_inline()
   corrected = i128(sums[1]) * (tap_total + 2 * stages) - (i128(sums[0]) + sums[2]) * stages
   full_scale = i128(gain) * tap_total
 

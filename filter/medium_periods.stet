@@ -116,6 +116,7 @@ simd fn Cascade.run_periods<n, block_count>(
     invariant at == (count + 1) * size, at <= bytes.size
     decreases bytes.size - at
 
+    // Working a period ahead lets the vector steps overlap with the scalar ones below.
     effect = next
     is_last = bytes.size - at < size
     if not is_last { next = effect_at<n, block_count>(bytes, at, size) }

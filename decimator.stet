@@ -95,7 +95,7 @@ pub fn Decimator.push_bits(edit self, bytes: [u8], start: Int, end: Int, on_weig
 
     count = @next_batch(bytes, edit at, end)
     early = @skip_early(count)
-    for weight in @batch[early..count] { on_weight(weight) }
+    for weight in @batch.first_items(count).last_items(count - early) { on_weight(weight) }
   }
 }
 

@@ -6,6 +6,7 @@ must not panic
 import ./combs { Combs }
 import ./correction { Weight }
 import ./integrators { Integrators }
+import ./output
 import ./settings { Settings }
 
 pub type Filter {
@@ -80,7 +81,8 @@ fn Filter.run_stages<n>(
     at += size
     until_sum -= size
     if until_sum == 0 {
-      weights[count] = @combs.weigh<n>(@integrators.output<n>(), @settings.gain)
+      weight = @combs.weigh<n>(@integrators.output<n>(), @settings.gain)
+      output.store(edit weights, count, weight)
       count += 1
       until_sum = @settings.ratio
     }

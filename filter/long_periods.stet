@@ -6,6 +6,7 @@ import ./blocks
 import ./combs { Combs }
 import ./correction { Weight }
 import ./integrators { Integrators }
+import ./output
 import ./runs
 import ./settings { Settings }
 
@@ -18,7 +19,8 @@ pub fn suits(settings: Settings) -> Bool {
 // A run has a fixed cost, so small chunks that complete no period wait here until they make a long
 // one. The cascade hasn't seen them yet.
 pub type Filter { cascade: Cascade, waiting: [u8; runs.max_size], waiting_size: Size }
-  where waiting_size <= runs.max_size, waiting_size < cascade.bytes_until_sum
+  where waiting_size <= runs.max_size
+  claim @waiting_size < @cascade.bytes_until_sum
 
 type Cascade {
   settings: Settings,
@@ -102,7 +104,8 @@ simd fn Cascade.run_stages<n>(edit self, bytes: [u8], edit weights: [Weight]) ->
       @bytes_until_sum -= size
     } else {
       @bytes_until_sum = @period_size
-      weights[count] = @combs.weigh<n>(@integrators.output<n>(), @settings.gain)
+      weight = @combs.weigh<n>(@integrators.output<n>(), @settings.gain)
+      output.store(edit weights, count, weight)
       count += 1
     }
   }

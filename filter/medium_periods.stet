@@ -7,6 +7,7 @@ import ./blocks { Block }
 import ./combs { Combs }
 import ./correction { Weight }
 import ./integrators { Integrators }
+import ./output
 import ./registers { Registers, byte_spreads }
 import ./settings { Settings }
 
@@ -121,7 +122,8 @@ simd fn Cascade.run_periods<n, block_count>(
     is_last = bytes.size - at < size
     if not is_last { next = effect_at<n, block_count>(bytes, at, size) }
     @integrators.add_effect<n>(byte_spreads[size], effect)
-    weights[count] = @combs.weigh<n>(@integrators.output<n>(), @settings.gain)
+    weight = @combs.weigh<n>(@integrators.output<n>(), @settings.gain)
+    output.store(edit weights, count, weight)
     count += 1
     if is_last { return count }
     at += size

@@ -8,6 +8,7 @@ import ./batches
 import ./blocks { Block }
 import ./correction { Weight }
 import ./lanes { Cascade, Saved }
+import ./output
 import ./registers { byte_spreads }
 import ./settings { Settings, Stages }
 
@@ -107,10 +108,11 @@ simd fn Filter.run_narrow<n>(edit self, bytes: [u8], edit weights: [Weight]) -> 
     size = min(count - done, 16)
     integrated = cascade.integrate(size, byte_spreads[8], stage => batch.narrow_effects(stage))
     [oldest, middle, newest] = cascade.comb(size, integrated)
-    edit out = weights[done..done + 16]
-    for k in 0..16 {
-      out[k] = correction.narrow_weight<n, 6 * n>(oldest[k], middle[k], newest[k])
-    }
+    output.store_row<16>(
+      edit weights,
+      done,
+      k => correction.narrow_weight<n, 6 * n>(oldest[k], middle[k], newest[k]),
+    )
 
     (done, at) = (done + 16, at + 128)
     if done >= count { break }
@@ -137,7 +139,7 @@ simd fn Filter.run_wide<n, scale>(edit self, bytes: [u8], edit weights: [Weight]
     decreases count - done
 
     batch = load_batch<1 << scale>(first, bytes, at)
-    run_batch<n, scale, 1>(edit cascade, batch, min(count - done, 8), edit weights[done..done + 8])
+    run_batch<n, scale, 1>(edit cascade, batch, min(count - done, 8), edit weights, done)
     (done, at) = (done + 8, at + (64 << scale))
     first = blocks.load(bytes[min(at, bytes.size)..])
   }
@@ -145,21 +147,24 @@ simd fn Filter.run_wide<n, scale>(edit self, bytes: [u8], edit weights: [Weight]
   // Up to four long periods take less work as two steps each, which leaves half as many blocks.
   if scale == 2 and done < count {
     batch = load_batch<2>(first, bytes, at)
-    run_batch<n, 1, 2>(edit cascade, batch, count - done, edit weights[done..done + 8])
+    run_batch<n, 1, 2>(edit cascade, batch, count - done, edit weights, done)
   }
 
   cascade.save(edit @saved)
   count
 }
 
-// Takes in `count` periods, which each have one or two steps of 8 << scale bytes.
+// Takes in `count` periods, which each have one or two steps of 8 << scale bytes, and stores their
+// weights after the `done` that are there.
 inline fn run_batch<n, scale, steps>(
   edit cascade: Cascade<u64, 8, n>,
   bytes: [Block; 1 << scale],
   count: Int,
   edit weights: [Weight],
+  done: Size,
 ) {
-  require 1 <= count <= 8 / steps, weights.size == 8
+  require 1 <= count <= 8 / steps
+  proved require done + 8 <= weights.size
 
   batch = batches.wide<n, scale>(bytes)
   spread = byte_spreads[8 << scale]
@@ -168,9 +173,11 @@ inline fn run_batch<n, scale, steps>(
   for k in 0..8 { integrated[k] = after_steps[((k + 1) * steps - 1) % 8] }
 
   [oldest, middle, newest] = cascade.comb(count, integrated)
-  for k in 0..8 {
-    weights[k] = correction.wide_weight<n, (5 + scale + steps) * n>(oldest[k], middle[k], newest[k])
-  }
+  output.store_row<8>(
+    edit weights,
+    done,
+    k => correction.wide_weight<n, (5 + scale + steps) * n>(oldest[k], middle[k], newest[k]),
+  )
 }
 
 // Returns the first block of the waiting bytes and the chunk together, and keeps the chunk's end.

@@ -2,8 +2,8 @@
 
 A Stet package that turns a weighbridge sensor's fast stream of single bits into a slow, steady
 series of twenty-bit weights. It's a cascaded integrator-comb (CIC) filter with a three-tap droop
-correction. It uses only integers and a small fixed state. A simulated sensor and lorries come with
-it.
+correction. It uses only integers and a fixed state of about 1.2 KB. A simulated sensor and lorries
+come with it.
 
 ## Using it
 
@@ -46,10 +46,9 @@ fn main() {
 |-|-|-|-|-|-|-|
 | Largest ratio | any | 4,294,967,295 | 2,642,245 | 65,535 | 7,131 | 1,625 |
 
-## The demo and the benchmark
+## The demo
 
     stet build demo/main.stet -o tmp/demo && tmp/demo
-    stet build bench/main.stet -o tmp/bench && tmp/bench
 
 The demo drives three lorries over the deck, and draws their readings:
 
@@ -64,15 +63,40 @@ The demo drives three lorries over the deck, and draws their readings:
       │        █████████████████████████████████████████████▅
       └──────────────────────────────────────────────────────────────────────── 21 s
 
-The integrators take in 64 bits at a time, using 35 KB of constant tables. On one core of a Xeon
-server, 400 million bits take about:
+## Speed
 
-| Stages | Ratio | Time |
+    stet build bench/main.stet -o tmp/bench && tmp/bench
+    stet build bench/replay.stet -o tmp/replay && tmp/replay
+
+On one core of a Xeon server with AVX-512, 400 million bits take about:
+
+| Stages | Ratio | In chunks of 4,096 bytes | In chunks of 125 |
+|-|-|-|-|
+| 4 | 50,000 | 7 ms | 11 ms |
+| 3 | 1,000 | 8 ms | 13 ms |
+| 5 | 256 | 17 ms | 29 ms |
+| 4 | 64 | 18 ms | 24 ms |
+| 6 | 1,625 | 33 ms | 47 ms |
+| 5 | 100 | 0.12 s | 0.12 s |
+| 6 | 1 (a weight for every bit) | 4.5 s | 4.5 s |
+
+The first four take about three times as long with AVX2 and VNNI, and five times with AVX2 alone. A
+call costs 7 to 80 ns however small its chunk is, so push a hundred bytes or more at a time if you
+can.
+
+The integrators are linear, even as they wrap, so they can take in many bits at once
+(filter/registers.stet). Vectors work out what those bits add (filter/columns.stet), from about
+140 KB of constant tables. The ratio decides which loop runs, and they all give the same weights:
+
+| Ratio | Module in filter/ | It takes in |
 |-|-|-|
-| 4 | 50,000 | 0.04 s |
-| 6 | 1,625 | 0.08 s |
-| 4 | 64 | 0.12 s |
-| 6 | 1 (a weight for every bit) | 6.5 s |
+| 64, 128 or 256 | short_periods | 8 or 16 periods at once, with the integrators and combs in vectors too |
+| Another multiple of 8, from 72 to 1,024 | medium_periods | A period at a time |
+| A larger multiple of 8 | long_periods | Up to 512 bytes at a time |
+| Any other | any_ratio | 64 bits at a time from tables, or up to 512 bytes if there are enough |
+
+Each loop is compiled for each number of stages and kind of processor. That adds about 3.5 MB to a
+program, of which little is ever loaded, and about ten seconds to its first build.
 
 ## What's proved, and what's tested
 
@@ -81,13 +105,16 @@ Proved for every input:
   largest sum fits in 64 bits.
 - Given three outputs of the combs, the weight is the count nearest to their corrected level, or the
   end of the scale if the level is past it. If they're equal or evenly spaced, the correction adds
-  no bias. That the combs give the right outputs is only tested.
+  no bias. At ratios of 64, 128 and 256, that's proved for outputs up to `ratio` to the power
+  `stages`, which is the most that true ones reach. That the combs give the right outputs is only
+  tested.
 - No stream makes the filter panic or loop forever. Making a filter and filtering never allocate,
   apart from the list that `push` returns and whatever your closure does.
 
 Only tested:
 - The weights equal those of the slow version with 128-bit moving sums, on generated streams and
-  settings, and on over 300 million bits of simulated traffic.
+  settings, and on over 300 million bits of simulated traffic. A script repeats the comparison for
+  each kind of ratio in optimized builds, with and without AVX-512.
 - Cutting the stream at any bit changes no weight, and each weight comes out on time.
 - A steady load reads true from the first weight, as does a stream of ones at the largest ratios
   for two to six stages.

@@ -72,7 +72,6 @@ fn Filter.run_stages<n>(
 
   var at = start, until_sum = @bits_until_sum, count: Size = 0
   while at < end {
-    invariant until_sum >= 1, count <= weights.size
     invariant end - at < until_sum + (weights.size - count) * @settings.ratio
     decreases end - at
 

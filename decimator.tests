@@ -148,7 +148,30 @@ test "each weight comes out with the bit that completes it" {
 test "a steady load reads true from the first weight" {
   (byte, weight) = each((0x00, 0), (0x11, 262_144), (0xb5, 655_359), (0xff, 1_048_575))
   stages = each(1..=6)
-  expect weights_of(stages, 72, List.filled(9 * (stages + 5), u8(byte))) == List.filled(4, weight)
+
+  // These reach any_ratio, each size of short and of medium period, and long periods.
+  ratio = each(8, 64, 128, 256, 72, 1000, 1624)
+  bytes = List.filled(ratio / 8 * (stages + 5), u8(byte))
+  expect weights_of(stages, ratio, bytes) == List.filled(4, weight)
+}
+
+test "any period that repeats reads as its share of ones, at any ratio" (
+  stages: AnyStages,
+  seed: Int,
+) {
+  var rng = random.new(seed)
+  for ratio in edge_ratios {
+    period = rng.bytes(ratio.ceil_div(8))
+    var ones = 0
+    for at in 0..ratio { ones += (period[at / 8] >> (7 - at % 8)) & 1 }
+
+    var filter = Decimator.new(stages, ratio), weights = List<Int>()
+    for _ in 0..stages + 5 {
+      filter.push_bits(period, 0, ratio, weight => weights.push(weight))
+    }
+
+    expect weights == List.filled(4, (2 * ones * 1_048_575 + ratio) / (2 * ratio))
+  }
 }
 
 test "a refusal says what to change" {

@@ -1,14 +1,45 @@
 // Checks streams that are too long for the ordinary tests.
 
 import decimator { Decimator, Weight, max_weight }
+import parallel
 import random
 import decimator/simulator { Lorry, Sensor }
 import ./support/moving_sums { MovingSums }
 
-// Sends 300 million bits of traffic through the widest four-stage filter, cut at random bits.
-fn traffic_matches_moving_sums() -> Bool {
+// Stages and ratios for any_ratio, long_periods, medium_periods, and both loops of short_periods.
+const traffic_filters = [(4, 65_535), (4, 65_528), (6, 1_024), (6, 256), (4, 64)]
+
+// The largest sums that each loop can be given. One stage has no largest ratio, so it gets one that
+// needs more than 32 bits.
+const fullest_filters = [
+  // any_ratio
+  (1, 4_294_967_297),
+  (2, 4_294_967_295),
+  (3, 2_642_245),
+  (4, 65_535),
+  (5, 7_131),
+  (6, 1_625),
+  // long_periods
+  (1, 4_294_967_304),
+  (2, 4_294_967_288),
+  (3, 2_642_240),
+  (4, 65_528),
+  (5, 7_128),
+  (6, 1_624),
+  // medium_periods
+  (6, 1_024),
+  (6, 512),
+  // short_periods
+  (6, 256),
+  (6, 128),
+  (6, 64),
+  (4, 64),
+]
+
+// Sends 300 million bits of traffic through a filter, in chunks that are cut at random bits.
+fn traffic_matches_moving_sums(stages: Size, ratio: Int) -> Bool {
   var sensor = Sensor.new(seed: 3), rng = random.new(4)
-  var filter = Decimator.new(4, 65_535), slow = MovingSums.new(4, 65_535)
+  var filter = Decimator.new(stages, ratio), slow = MovingSums.new(stages, ratio)
   var weights = List<Int>(), bit_count = 0
 
   while bit_count < 300_000_000 {
@@ -22,8 +53,7 @@ fn traffic_matches_moving_sums() -> Bool {
     })
   }
 
-  Console.print("{bit_count.with_commas()} bits gave {weights.size.with_commas()} weights")
-  weights.size == bit_count / 65_535 - 5 and weights == slow.weights()
+  weights.size == bit_count / ratio - stages - 1 and weights == slow.weights()
 }
 
 // A stream of ones gives the largest sum, so it's the first to go wrong if a register is too
@@ -42,12 +72,16 @@ fn ones_read_as_full(stages: Int, ratio: Int) -> Bool {
 }
 
 fn main() -> u8 {
-  if not traffic_matches_moving_sums() {
-    Log.line("the weights differ from those of the moving sums")
-    return 1
+  matches =
+    parallel.map(traffic_filters, ((stages, ratio)) => traffic_matches_moving_sums(stages, ratio))
+  for index, (stages, ratio) in traffic_filters {
+    if not matches[index] {
+      Log.line("{stages} stages at a ratio of {ratio} differ from the moving sums")
+      return 1
+    }
   }
 
-  for (stages, ratio) in [(2, 4_294_967_295), (3, 2_642_245), (4, 65_535), (5, 7_131), (6, 1_625)] {
+  for (stages, ratio) in fullest_filters {
     if not ones_read_as_full(stages, ratio) {
       Log.line("{stages} stages at a ratio of {ratio} misread a stream of ones")
       return 1

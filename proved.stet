@@ -1,0 +1,140 @@
+// What follows from giving the weights of filter/model.stet, in an instrument maker's terms.
+
+import ./filter/model { Bits, ago, latest_weight, moving_sum, period_weights, weight_of, weights }
+
+// The first weight comes after (stages + 2) * ratio bits, and then there's one every `ratio` bits.
+pub proof fn weights_come_on_time(bits: Bits, stages: Int, ratio: Int) {
+  require stages >= 1, ratio >= 1
+  claim weights(bits, stages, ratio).size == max(bits.size / ratio - stages - 1, 0)
+}
+
+// Says that any `ratio` bits in a row have from `low` to `high` ones.
+pub spec fn load_stays_within(bits: Bits, ratio: Int, low: Int, high: Int) -> Bool {
+  require ratio >= 1
+
+  every end in ratio..bits.size + 1 { low <= bits[end - ratio..end].count(bit => bit) <= high }
+}
+
+// Every weight, even the first, is the count that's nearest to ones / ratio of the scale.
+pub proof fn a_steady_load_reads_true(bits: Bits, stages: Int, ratio: Int, ones: Int, index: Int) {
+  require 1 <= stages <= 6, ratio >= 1, load_stays_within(bits, ratio, ones, ones)
+  require 0 <= index < weights(bits, stages, ratio).size
+
+  spec weight = weights(bits, stages, ratio)[index]
+  claim (2 * weight - 1) * ratio <= 2 * ones * 1_048_575 < (2 * weight + 1) * ratio
+
+  weight_lies_within(bits, stages, ratio, ones, ones, index)
+  prove 0 <= ones <= ratio by { prove ones == bits[0..ratio].count(bit => bit) }
+  steady_sums_give_their_share(ones, stages, ratio, ratio.power(stages - 1))
+}
+
+// Nothing wraps around. However roughly the load moves, a deck that stays at least three quarters
+// full reads in the top half of the scale, and one that's at most a quarter full in the bottom
+// half.
+pub proof fn full_and_empty_are_never_confused(
+  bits: Bits,
+  stages: Int,
+  ratio: Int,
+  low: Int,
+  high: Int,
+  index: Int,
+) {
+  require 1 <= stages <= 6, ratio >= 1, 0 <= low <= high <= ratio
+  require load_stays_within(bits, ratio, low, high), 0 <= index < weights(bits, stages, ratio).size
+  claim if 4 * low >= 3 * ratio { weights(bits, stages, ratio)[index] >= 1 << 19 }
+  claim if 4 * high <= ratio { weights(bits, stages, ratio)[index] < 1 << 19 }
+
+  weight_lies_within(bits, stages, ratio, low, high, index)
+  scale = ratio.power(stages - 1)
+  prove ratio.power(stages) == ratio * scale
+  far_sums_keep_to_their_half(low * scale, high * scale, stages, ratio.power(stages))
+}
+
+proof fn weight_lies_within(bits: Bits, stages: Int, ratio: Int, low: Int, high: Int, index: Int) {
+  require 1 <= stages <= 6, ratio >= 1, load_stays_within(bits, ratio, low, high)
+  require 0 <= index < weights(bits, stages, ratio).size
+
+  spec least = low * ratio.power(stages - 1)
+  spec most = high * ratio.power(stages - 1)
+  spec gain = ratio.power(stages)
+  claim weight_of(most, least, most, stages, gain) <= weights(bits, stages, ratio)[index]
+  claim weights(bits, stages, ratio)[index] <= weight_of(least, most, least, stages, gain)
+
+  end = (index + stages + 2) * ratio
+  prove end <= bits.size
+  prove weights(bits, stages, ratio)[index] == latest_weight(bits[..end], stages, ratio) by {
+    unfold period_weights(bits, stages, ratio)
+  }
+
+  sum_lies_within(bits, stages, ratio, low, high, end)
+  sum_lies_within(bits, stages, ratio, low, high, end - ratio)
+  sum_lies_within(bits, stages, ratio, low, high, end - 2 * ratio)
+  prove ago(bits[..end], ratio) == bits[..end - ratio]
+  prove ago(bits[..end], 2 * ratio) == bits[..end - 2 * ratio]
+  oldest = moving_sum(bits[..end - 2 * ratio], stages, ratio)
+  middle = moving_sum(bits[..end - ratio], stages, ratio)
+  newest = moving_sum(bits[..end], stages, ratio)
+  prove latest_weight(bits[..end], stages, ratio) == weight_of(oldest, middle, newest, stages, gain)
+  taps_keep_order([most, least, most], [oldest, middle, newest], stages, gain)
+  taps_keep_order([oldest, middle, newest], [least, most, least], stages, gain)
+}
+
+proof fn sum_lies_within(bits: Bits, stages: Int, ratio: Int, low: Int, high: Int, end: Int) {
+  require stages >= 1, ratio >= 1, load_stays_within(bits, ratio, low, high)
+  require stages * ratio <= end <= bits.size
+  decreases stages
+  claim low * ratio.power(stages - 1) <= moving_sum(bits[..end], stages, ratio)
+  claim moving_sum(bits[..end], stages, ratio) <= high * ratio.power(stages - 1)
+
+  if stages == 1 {
+    first_sum_counts_ones(bits[..end], ratio, ratio)
+    prove bits[..end][end - ratio..] == bits[end - ratio..end]
+  } else {
+    scale = ratio.power(stages - 2)
+    prove every count in 0..ratio {
+      low * scale <= moving_sum(ago(bits[..end], count), stages - 1, ratio) <= high * scale
+    } by {
+      prove ago(bits[..end], count) == bits[..end - count]
+      sum_lies_within(bits, stages - 1, ratio, low, high, end - count)
+    }
+
+    sum_bounds(
+      range_list(0, ratio),
+      count => moving_sum(ago(bits[..end], count), stages - 1, ratio),
+      low * scale,
+      high * scale,
+    )
+  }
+}
+
+proof fn first_sum_counts_ones(bits: Bits, ratio: Int, size: Int) {
+  require 0 <= size <= bits.size
+  decreases size
+  claim range_list(0, size).sum(count => moving_sum(ago(bits, count), 0, ratio))
+    == bits[bits.size - size..].count(bit => bit)
+
+  if size > 0 {
+    first_sum_counts_ones(bits, ratio, size - 1)
+    prove bits[bits.size - size..] == [bits[bits.size - size]] + bits[bits.size - size + 1..]
+  }
+}
+
+proof fn taps_keep_order(lower: [Int], higher: [Int], stages: Int, gain: Int) {
+  require 1 <= stages <= 6, gain >= 1, lower.size == 3, higher.size == 3
+  require lower[0] >= higher[0], lower[1] <= higher[1], lower[2] >= higher[2]
+  claim weight_of(lower[0], lower[1], lower[2], stages, gain)
+    <= weight_of(higher[0], higher[1], higher[2], stages, gain)
+}
+
+proof fn steady_sums_give_their_share(ones: Int, stages: Int, ratio: Int, scale: Int) {
+  require ratio >= 1, scale >= 1, 0 <= ones <= ratio
+
+  spec weight = weight_of(ones * scale, ones * scale, ones * scale, stages, ratio * scale)
+  claim (2 * weight - 1) * ratio <= 2 * ones * 1_048_575 < (2 * weight + 1) * ratio
+}
+
+proof fn far_sums_keep_to_their_half(least: Int, most: Int, stages: Int, gain: Int) {
+  require 1 <= stages <= 6, gain >= 1, 0 <= least <= most <= gain
+  claim if 4 * least >= 3 * gain { weight_of(most, least, most, stages, gain) >= 1 << 19 }
+  claim if 4 * most <= gain { weight_of(least, most, least, stages, gain) < 1 << 19 }
+}

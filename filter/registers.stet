@@ -6,12 +6,28 @@
 
 must not panic
 
+part proofs/registers
+
+import ./model { Bits }
+import ./proofs/exact
+import ./proofs/spreads
 import ./settings { max_stages }
 
 pub type Registers = [u64; max_stages]
 
+// Says that the first n registers hold the bits' effect, as far as it fits.
+pub spec fn holds(registers: Registers, n: Int, bits: Bits) -> Bool {
+  every stage in 0..min(n, max_stages) { registers[stage] == u64.wrap(exact.effect(bits, stage)) }
+}
+
+pub spec fn is_spread(spread: Registers, bit_count: Int) -> Bool {
+  every distance in 0..max_stages { spread[distance] == spreads.spread(distance, bit_count) }
+}
+
 // Takes one bit into the first n registers.
 pub inline fn step<n>(edit registers: Registers, bit: u64) {
+  claim is_step(old registers, registers, n, bit)
+
   registers[0] = registers[0] +% bit
   for stage in 1..n { registers[stage] = registers[stage] +% registers[stage - 1] }
 }
@@ -27,10 +43,24 @@ pub const bit_spreads = make_spreads<65>(1)
 pub const byte_spreads = make_spreads<513>(8)
 
 fn make_spreads<size>(bits_apart: Int) -> [Registers; size] {
+  proved require 1 <= bits_apart <= 8, size <= 513
+
+  claim every row in 0..size { is_spread(result[row], bits_apart * row) }
+
   var rows: [Registers; size] = [[1, 0, 0, 0, 0, 0]; size]
   for row in 1..size {
-    rows[row] = rows[row - 1]
-    for _ in 0..bits_apart { step<max_stages>(edit rows[row], 0) }
+    invariant every done in 0..row { is_spread(rows[done], bits_apart * done) }
+
+    var spread = rows[row - 1]
+    for count in 0..bits_apart {
+      invariant is_spread(spread, bits_apart * (row - 1) + count)
+
+      spec before = spread
+      step<max_stages>(edit spread, 0)
+      proof a_step_spreads(before, spread, bits_apart * (row - 1) + count)
+    }
+
+    rows[row] = spread
   }
 
   rows
@@ -38,6 +68,8 @@ fn make_spreads<size>(bits_apart: Int) -> [Registers; size] {
 
 // Takes a run of bits with that spread and that effect into the first n registers.
 pub inline fn advance<n>(edit registers: Registers, spread: Registers, effect: Registers) {
+  claim is_advance(old registers, registers, n, spread, effect)
+
   // This is written out because, as a loop, it takes several times as long.
   [a, b, c, d, e, f] = registers
   [_, s1, s2, s3, s4, s5] = spread

@@ -21,6 +21,8 @@ pub spec fn holds(registers: Registers, n: Int, bits: Bits) -> Bool {
 }
 
 pub spec fn is_spread(spread: Registers, bit_count: Int) -> Bool {
+  opaque
+
   every distance in 0..max_stages { spread[distance] == spreads.spread(distance, bit_count) }
 }
 
@@ -39,28 +41,32 @@ pub fn step_back(edit registers: Registers) {
 
 // Over a run of bits, a register is added spread[d] times to the one that's d stages later. These
 // are the spreads of up to 64 bits, and of up to 512 bytes.
-pub const bit_spreads = make_spreads<65>(1)
-pub const byte_spreads = make_spreads<513>(8)
+pub const bit_spreads: BitSpreads = make_spreads<65>(1)
+pub const byte_spreads: ByteSpreads = make_spreads<513>(8)
+
+// The proofs know a large table by its type, and the build checks each entry against that.
+type BitSpreads = [Registers; 65] where every count in 0..65 { is_binomial_row(it[count], count) }
+
+type ByteSpreads = [Registers; 513]
+  where every size in 0..513 { is_binomial_row(it[size], 8 * size) }
+
+fn is_binomial_row(row: Registers, count: Int) -> Bool {
+  require 0 <= count <= 4096
+
+  m = i128(count)
+  row[0] == 1
+    and row[1] == m
+    and 2 * i128(row[2]) == m * (m + 1)
+    and 6 * i128(row[3]) == m * (m + 1) * (m + 2)
+    and 24 * i128(row[4]) == m * (m + 1) * (m + 2) * (m + 3)
+    and 120 * i128(row[5]) == m * (m + 1) * (m + 2) * (m + 3) * (m + 4)
+}
 
 fn make_spreads<size>(bits_apart: Int) -> [Registers; size] {
-  proved require 1 <= bits_apart <= 8, size <= 513
-
-  claim every row in 0..size { is_spread(result[row], bits_apart * row) }
-
   var rows: [Registers; size] = [[1, 0, 0, 0, 0, 0]; size]
   for row in 1..size {
-    invariant every done in 0..row { is_spread(rows[done], bits_apart * done) }
-
-    var spread = rows[row - 1]
-    for count in 0..bits_apart {
-      invariant is_spread(spread, bits_apart * (row - 1) + count)
-
-      spec before = spread
-      step<max_stages>(edit spread, 0)
-      proof a_step_spreads(before, spread, bits_apart * (row - 1) + count)
-    }
-
-    rows[row] = spread
+    rows[row] = rows[row - 1]
+    for _ in 0..bits_apart { step<max_stages>(edit rows[row], 0) }
   }
 
   rows

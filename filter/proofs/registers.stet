@@ -49,17 +49,6 @@ pub proof fn a_step_takes_a_bit(
   }
 }
 
-proof fn a_step_spreads(before: Registers, after: Registers, count: Int) {
-  require is_step(before, after, max_stages, 0), is_spread(before, count), 0 <= count < 4096
-  claim is_spread(after, count + 1)
-
-  spreads.spreads_are_binomials(4096)
-  prove every distance in 0..max_stages { spreads.spread(distance, count + 1) < 1 << 56 } by {
-    spreads.spreads_grow(distance, count + 1, 4096)
-    cases distance
-  }
-}
-
 pub proof fn advancing_takes_bits(
   before: Registers,
   after: Registers,
@@ -107,4 +96,28 @@ proof fn wrapping_keeps_carries(
 
 proof fn wrapping_keeps_products(number: Int, factor: u64) {
   claim u64.wrap(number) *% factor == u64.wrap(factor * number)
+}
+
+pub proof fn bit_spreads_are_right(count: Int) {
+  require 0 <= count <= 64
+  claim is_spread(bit_spreads[count], count)
+
+  binomials_are_spreads(bit_spreads[count], count)
+}
+
+pub proof fn byte_spreads_are_right(size: Int) {
+  require 0 <= size <= 512
+  claim is_spread(byte_spreads[size], 8 * size)
+
+  binomials_are_spreads(byte_spreads[size], 8 * size)
+}
+
+proof fn binomials_are_spreads(row: Registers, count: Int) {
+  require 0 <= count <= 4096, is_binomial_row(row, count)
+  claim is_spread(row, count)
+
+  spreads.spreads_are_binomials(count)
+  prove every distance in 0..max_stages { row[distance] == spreads.spread(distance, count) } by {
+    cases distance
+  }
 }

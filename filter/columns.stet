@@ -6,11 +6,14 @@
 //    two digits of a stage get their own "column" of lanes.
 // 3. Add up each column's lanes, and put a stage's columns together in 64 bits.
 //
-// A column's total always fits in an i32, as the tests show from the tables of digits.
+// A column's total always fits in an i32, as proofs/limits.stet shows.
 
 must not panic
 
+part proofs/columns
+
 import ./blocks { Block }
+import ./proofs/digits { byte_at, products, rewound, spread_digit }
 import ./registers { Registers }
 import ./settings { max_stages }
 
@@ -24,10 +27,20 @@ type Column = Int where 0 <= it < 16
 // Once it's rewound, a byte's first bit only affects stage 0, and its second only stages 0 and 1.
 // So tables of 64 entries will do, and a vector can hold one of those.
 pub inline fn rewound_effects<n>(bytes: Block) -> [SignedBlock; n] {
+  proved require n <= max_stages
+
+  claim every stage in 0..n { is_rewound(result[stage], bytes, stage) }
+
   var effects: [SignedBlock; n] = [[0; 64]; n]
   for k in 0..64 { effects[0][k] = i8(bytes[k].count_ones()) }
+  prove is_rewound(effects[0], bytes, 0) by { ones_are_counted(effects[0], bytes) }
   for stage in 1..n {
+    invariant every done in 0..stage { is_rewound(effects[done], bytes, done) }
+
     for k in 0..64 {
+      invariant every done in 0..k { effects[stage][done] == rewound(bytes[done], stage) }
+
+      proof six_bits_are_enough(bytes[k], stage)
       effect = six_bit_effects[stage][Int(bytes[k] & 63)]
       effects[stage][k] = if stage == 1 and bytes[k] & 64 != 0 { effect -% 1 } else { effect }
     }
@@ -38,6 +51,8 @@ pub inline fn rewound_effects<n>(bytes: Block) -> [SignedBlock; n] {
 
 // Adds four products to each lane. With this shape it's a single instruction.
 pub inline fn add_products(edit lanes: Lanes, a: Block, b: SignedBlock) {
+  claim has_added_products(old lanes, lanes, a, b)
+
   for k in 0..16 {
     lanes[k] = lanes[k] +% (
       i32(a[4 * k]) * i32(b[4 * k]) + i32(a[4 * k + 1]) * i32(b[4 * k + 1])
@@ -48,22 +63,42 @@ pub inline fn add_products(edit lanes: Lanes, a: Block, b: SignedBlock) {
 
 // Adds lanes that stand for 2^shift times as much.
 pub inline fn add_shifted<shift>(edit lanes: Lanes, more: Lanes) {
+  claim has_added(old lanes, lanes, more, 1 << shift)
+
   for k in 0..16 { lanes[k] = lanes[k] +% (more[k] <<% shift) }
 }
 
 // Adds up each 2^rounds neighboring lanes of the first `used` columns, and packs the totals, in
 // order, at the start.
 pub inline fn add_neighbors<rounds, size>(edit columns: [Lanes; size], used: Int) {
-  for round in 1..=rounds {
+  proved require rounds == 4, size % 2 == 0, 1 <= used <= size <= 16
+
+  claim every column in 0..used { columns[0][column] == total((old columns)[column], 64, 0) }
+
+  spec before = columns
+  for round in 1..rounds + 1 {
+    invariant are_grouped(columns, before, round - 1, 0, used * (16 >> (round - 1)))
+
     for row in 0..size / 2 {
+      invariant are_grouped(columns, before, round, 0, min(16 * row, used * (16 >> round)))
+      invariant are_grouped(columns, before, round - 1, 32 * row, used * (16 >> (round - 1)))
+
       if row << round < used {
         columns[row] = pair_sums(columns[2 * row], columns[2 * row + 1])
       }
     }
   }
+
+  prove every column in 0..used { columns[0][column] == total(before[column], 64, 0) } by {
+    prove lane_at(columns, column) == i32.wrap(group(before, 4, column))
+    four_rounds_make_a_total(before, column)
+  }
 }
 
 inline fn pair_sums(a: Lanes, b: Lanes) -> Lanes {
+  claim every k in 0..8 { result[k] == a[2 * k] +% a[2 * k + 1] }
+  claim every k in 8..16 { result[k] == b[2 * k - 16] +% b[2 * k - 15] }
+
   var sums: Lanes = [0; 16]
   for k in 0..16 {
     sums[k] = if k < 8 { a[2 * k] +% a[2 * k + 1] } else { b[2 * k - 16] +% b[2 * k - 15] }

@@ -7,6 +7,8 @@ pub type BlockSize = Int where 0 <= it <= 64
 
 // Returns the first 64 bytes, with zeros for any that are missing.
 pub inline fn load(bytes: [u8]) -> Block {
+  claim every k in 0..64 { result[k] == (bytes.get(k) else 0) }
+
   var block: Block = [0; 64]
   if bytes.size >= 64 {
     for k in 0..64 { block[k] = bytes[k] }
@@ -19,6 +21,10 @@ pub inline fn load(bytes: [u8]) -> Block {
 
 // Returns the last `count` bytes of `before`, and then as much of `after` as fits.
 pub inline fn join(before: Block, after: Block, count: BlockSize) -> Block {
+  claim every k in 0..64 {
+    result[k] == if k < count { before[64 - count + k] } else { after[k - count] }
+  }
+
   var joined: Block = [0; 64]
   for k in 0..64 {
     from = Int((u8(k) -% u8(count)) & 63)

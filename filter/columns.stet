@@ -27,8 +27,6 @@ type Column = Int where 0 <= it < 16
 // Once it's rewound, a byte's first bit only affects stage 0, and its second only stages 0 and 1.
 // So tables of 64 entries will do, and a vector can hold one of those.
 pub inline fn rewound_effects<n>(bytes: Block) -> [SignedBlock; n] {
-  proved require n <= max_stages
-
   claim every stage in 0..n { is_rewound(result[stage], bytes, stage) }
 
   var effects: [SignedBlock; n] = [[0; 64]; n]
@@ -40,8 +38,8 @@ pub inline fn rewound_effects<n>(bytes: Block) -> [SignedBlock; n] {
     for k in 0..64 {
       invariant every done in 0..k { effects[stage][done] == rewound(bytes[done], stage) }
 
-      proof six_bits_are_enough(bytes[k], stage)
       effect = six_bit_effects[stage][Int(bytes[k] & 63)]
+      proof six_bits_are_enough(bytes[k], stage)
       effects[stage][k] = if stage == 1 and bytes[k] & 64 != 0 { effect -% 1 } else { effect }
     }
   }

@@ -3,9 +3,15 @@
 
 must not panic
 
+part proofs/runs
+
 import ./blocks { Block }
-import ./columns { Lanes, add_products, add_shifted }
-import ./registers { Registers, byte_spreads }
+import ./columns { Factors, Lanes, SignedBlock, add_products, add_shifted, is_rewound, total }
+import ./model { bits_of }
+import ./proofs/digits { byte_at, digit_total, most_digits, pair_total, products }
+import ./proofs/exact
+import ./proofs/limits
+import ./registers { Registers, byte_spreads, holds }
 import ./settings { max_stages }
 
 const max_blocks = 8
@@ -20,7 +26,9 @@ const max_columns = 14
 
 // Returns the effect of the bytes on the first n stages.
 pub inline fn effect<n>(bytes: [u8]) -> Registers {
-  require 1 <= bytes.size <= max_size
+  require 1 <= bytes.size <= max_size, n <= max_stages
+
+  claim holds(result, n, bits_of(bytes))
 
   // Each digit has two sums, since a long chain of multiplications would hold up the loop.
   var sums: [[[Lanes; 2]; max_digits]; n] = [[[[0; 16]; 2]; max_digits]; n]
@@ -28,14 +36,24 @@ pub inline fn effect<n>(bytes: [u8]) -> Registers {
   // The blocks line up with the run's end. The first gets zeros in front, which have no effect.
   var blocks_after = (bytes.size - 1) >> 6
   var block = blocks.join([0; 64], blocks.load(bytes), 64 * (blocks_after + 1) - bytes.size)
+  proof nothing_is_summed(sums, bytes, blocks_after)
   loop {
+    invariant is_block_of(block, bytes, blocks_after),
+      are_summed(sums, bytes, blocks_after, [0, 0, 0])
     decreases blocks_after
 
     blocks.prefetch_ahead(bytes, bytes.size - 64 * blocks_after)
     effects = columns.rewound_effects<n>(block)
     for stage in 0..n {
+      invariant are_summed(sums, bytes, blocks_after, [stage, 0, 0])
+
       for distance in 0..n {
+        invariant are_summed(sums, bytes, blocks_after, [stage, distance, 0])
+
         for digit in 0..max_digits {
+          invariant are_summed(sums, bytes, blocks_after, [stage, distance, digit])
+
+          spec before = sums
           if distance <= stage and digit < digit_counts[distance] {
             digits = spread_digits[blocks_after][distance][digit]
             add_products(
@@ -44,10 +62,19 @@ pub inline fn effect<n>(bytes: [u8]) -> Registers {
               effects[stage - distance],
             )
           }
+
+          proof a_digit_is_summed(
+            before, sums, bytes, blocks_after, block, effects, stage, distance, digit,
+          )
         }
+
+        proof a_distance_is_summed(sums, bytes, blocks_after, stage, distance)
       }
+
+      proof a_stage_is_summed(sums, bytes, blocks_after, stage)
     }
 
+    proof a_block_is_summed(sums, bytes, blocks_after)
     if blocks_after == 0 { break }
     block = blocks.load(bytes[bytes.size - 64 * blocks_after..])
     blocks_after -= 1
@@ -55,17 +82,26 @@ pub inline fn effect<n>(bytes: [u8]) -> Registers {
 
   var totals: [Lanes; max_columns] = [[0; 16]; max_columns]
   for stage in 0..n {
+    invariant are_totaled(totals, bytes, stage, 0)
+
     for digit in 0..max_digits {
+      invariant are_totaled(totals, bytes, stage, digit)
+
       if digit < digit_counts[stage] {
         var sum = sums[stage][digit][0]
         add_shifted<0>(edit sum, sums[stage][digit][1])
+        proof both_sums_make_a_digit(sums, sum, bytes, stage, digit)
+        spec before = totals
         column = first_columns[stage] + digit / 2
         if digit % 2 == 0 { totals[column] = sum } else { add_shifted<8>(edit totals[column], sum) }
+        proof a_digit_is_totaled(before, totals, sum, bytes, stage, digit)
       }
     }
   }
 
+  spec unpacked = totals
   columns.add_neighbors<4, max_columns>(edit totals, first_columns[n])
+  proof columns_make_the_effect(unpacked, totals[0], bytes, n)
   columns.effect_of(totals[0], first_columns)
 }
 
@@ -73,7 +109,19 @@ pub inline fn effect<n>(bytes: [u8]) -> Registers {
 // byte's own, by the distance between stages, and by digit.
 type SpreadDigits = [[[Block; max_digits]; max_stages]; max_blocks]
 
-const spread_digits = make_spread_digits()
+type CheckedDigits = SpreadDigits
+  where every blocks_after in 0..max_blocks {
+    every distance in 0..max_stages {
+      every digit in 0..max_digits {
+        every k in 0..64 {
+          it[blocks_after][distance][digit][k]
+            == u8.wrap(byte_spreads[64 * blocks_after + 64 - k][distance] >> (8 * digit))
+        }
+      }
+    }
+  }
+
+const spread_digits: CheckedDigits = make_spread_digits()
 
 fn make_spread_digits() -> SpreadDigits {
   var digits: SpreadDigits = [[[[0; 64]; max_digits]; max_stages]; max_blocks]

@@ -3,7 +3,12 @@
 
 must not panic
 
-import ./registers { Registers, advance, bit_spreads, byte_spreads, step }
+part proofs/integrators
+
+import ./model { Bits, bits_of }
+import ./proofs/exact
+import ./proofs/spreads { zeros }
+import ./registers { Registers, advance, bit_spreads, byte_spreads, holds, is_spread, step }
 import ./runs
 import ./settings { max_stages }
 
@@ -15,9 +20,20 @@ const min_bits_for_vectors = 320
 
 type BitCount = Int where 1 <= it <= 64
 
-pub type Integrators { registers: Registers }
+// `bits` is every bit that they've taken in. Only the proofs keep it.
+pub type Integrators { registers: Registers, pub readonly bits: ProofOnly<Bits> = proof_only([]) }
 
-pub fn Integrators.new() -> Integrators { Integrators { registers: [0; max_stages] } }
+pub spec fn Integrators.are_right(self, n: Int) -> Bool { holds(@registers, n, @bits) }
+
+pub spec fn Integrators.have_taken(self, more: Bits, n: Int, before: Integrators) -> Bool {
+  @bits == before.bits + more and (not before.are_right(n) or @are_right(n))
+}
+
+pub fn Integrators.new() -> Integrators {
+  claim result.bits == [], result.are_right(max_stages)
+
+  Integrators { registers: [0; max_stages] }
+}
 
 // Returns the last integrator of a filter with n stages.
 pub inline fn Integrators.output<n>(self) -> u64 { @registers[n - 1] }
@@ -27,35 +43,65 @@ pub inline fn Integrators.output<n>(self) -> u64 { @registers[n - 1] }
 pub inline fn Integrators.add_bits<n>(edit self, bytes: [u8], start: Int, end: Int) {
   require 0 <= start <= end <= 8 * bytes.size
 
+  claim @have_taken(bits_of(bytes)[start..end], n, old self)
+
   if end - start < min_bits_for_tables {
     for at in start..end {
-      step<n>(edit @registers, u64((bytes[at / 8] >> (7 - at % 8)) & 1))
+      invariant @have_taken(bits_of(bytes)[start..at], n, old self)
+
+      @add_bit<n>((bytes[at / 8] >> (7 - at % 8)) & 1)
     }
   } else if end - start < min_bits_for_vectors {
-    add_words<n>(edit @registers, bytes, start, end)
+    @add_words<n>(bytes, start, end)
   } else {
     @add_many_bits<n>(bytes, start, end)
   }
 }
 
+inline fn Integrators.add_bit<n>(edit self, bit: u8) {
+  proved require bit <= 1
+
+  claim @have_taken([bit == 1], n, old self)
+
+  step<n>(edit @registers, u64(bit))
+  proof registers.a_step_takes_a_bit(old @registers, @registers, n, @bits, bit == 1)
+  @bits = proof_only(@bits + [bit == 1])
+}
+
 simd fn Integrators.add_many_bits<n>(edit self, bytes: [u8], start: Int, end: Int) {
   require 0 <= start, start + 8 <= end <= 8 * bytes.size
 
+  claim @have_taken(bits_of(bytes)[start..end], n, old self)
+
   first_byte = (start + 7) / 8
   @add_part_byte<n>(bytes[start / 8], 8 * first_byte - start)
+  proof the_end_of_a_byte(bytes, start)
+  spec var done = first_byte
   for at in first_byte..end / 8 by runs.max_size {
+    invariant done == min(at, end / 8), @have_taken(bits_of(bytes)[start..8 * done], n, old self)
+
     @add_run<n>(bytes[at..min(at + runs.max_size, end / 8)])
+    spec done = min(at + runs.max_size, end / 8)
+    proof spreads.bits_of_slice(bytes, at, done)
+    prove @have_taken(bits_of(bytes)[start..8 * done], n, old self)
   }
 
-  if end % 8 > 0 { @add_part_byte<n>(bytes[end / 8] >> (8 - end % 8), end % 8) }
+  prove @have_taken(bits_of(bytes)[start..end / 8 * 8], n, old self)
+  if end % 8 > 0 {
+    @add_part_byte<n>(bytes[end / 8] >> (8 - end % 8), end % 8)
+    proof the_start_of_a_byte(bytes, end)
+  }
 }
 
 // Takes in the low `count` bits of a byte.
 inline fn Integrators.add_part_byte<n>(edit self, byte: u8, count: Int) {
   require 0 <= count < 8
 
+  claim @have_taken(low_bits(byte, count), n, old self)
+
   if count > 0 {
-    add_word<n>(edit @registers, u64(byte) & ((1 << count) - 1), count)
+    proof masking_keeps_low_bits(byte, count)
+    @add_word<n>(u64(byte) & ((1 << count) - 1), count)
   }
 }
 
@@ -63,46 +109,77 @@ inline fn Integrators.add_part_byte<n>(edit self, byte: u8, count: Int) {
 pub inline fn Integrators.add_run<n>(edit self, run: [u8]) {
   require 1 <= run.size <= runs.max_size
 
-  @add_effect<n>(byte_spreads[run.size], runs.effect<n>(run))
+  claim @have_taken(bits_of(run), n, old self)
+
+  proof registers.byte_spreads_are_right(run.size)
+  @add_effect<n>(byte_spreads[run.size], runs.effect<n>(run), proof_only(bits_of(run)))
 }
 
 // Takes in bits that have that spread and that effect.
-pub inline fn Integrators.add_effect<n>(edit self, spread: Registers, effect: Registers) {
+pub inline fn Integrators.add_effect<n>(
+  edit self,
+  spread: Registers,
+  effect: Registers,
+  bits: ProofOnly<Bits>,
+) {
+  claim if is_spread(spread, bits.size) and holds(effect, n, bits) {
+    @have_taken(bits, n, old self)
+  }
+
   advance<n>(edit @registers, spread, effect)
+  proof if is_spread(spread, bits.size) and holds(effect, n, bits) {
+    registers.advancing_takes_bits(old @registers, @registers, n, spread, effect, @bits, bits)
+  }
+
+  @bits = proof_only(@bits + bits)
 }
 
-inline fn add_words<n>(edit state: Registers, bytes: [u8], start: Int, end: Int) {
+inline fn Integrators.add_words<n>(edit self, bytes: [u8], start: Int, end: Int) {
   require 0 <= start <= end <= 8 * bytes.size
+
+  claim @have_taken(bits_of(bytes)[start..end], n, old self)
 
   var at = start
   while at < end {
+    invariant start <= at <= end, @have_taken(bits_of(bytes)[start..at], n, old self)
     decreases end - at
 
     skipped = at % 8
     if skipped == 0 and end - at >= 64 {
-      add_word<n>(edit state, bytes.load_be64(at / 8), 64)
+      proof a_word_has_the_bits(bytes, at)
+      @add_word<n>(bytes.load_be64(at / 8), 64)
       at += 64
     } else {
       // This stops at a byte's edge if it can, so that whole words can follow.
       count = min(64 - skipped, end - at)
       window = bytes[at / 8..].load_le64_padded().swap_bytes()
-      add_word<n>(edit state, (window <<% skipped) >> (64 - count), count)
+      proof a_window_has_the_bits(bytes, at, count, window)
+      @add_word<n>((window <<% skipped) >> (64 - count), count)
       at += count
     }
   }
 }
 
-// Takes the low `count` bits of word into the first n registers, highest first. The word's other
-// bits must be 0.
-inline fn add_word<n>(edit state: Registers, word: u64, count: BitCount) {
+// Takes the low `count` bits of word into the first n registers, highest first.
+inline fn Integrators.add_word<n>(edit self, word: u64, count: BitCount) {
+  proved require fits_in(word, count)
+
+  claim @have_taken(low_bits(word, count), n, old self)
+
   var packed = Packed { low: 0, high: 0 }
   for place in 0..8 {
+    invariant packed.low == low_fields(low_bits(word, 8 * place))
+    invariant n <= 4 or packed.high == high_fields(low_bits(word, 8 * place))
+
     byte = u8.wrap(word >> (8 * place))
+    proof a_byte_adds_to_the_fields(word, place)
     packed.low = packed.low +% byte_effects.low[place][byte]
     if n > 4 { packed.high = packed.high +% byte_effects.high[place][byte] }
   }
 
-  advance<n>(edit state, bit_spreads[count], packed.unpack())
+  proof fields_unpack(packed, word, count, n)
+  proof registers.bit_spreads_are_right(count)
+  @add_effect<n>(bit_spreads[count], packed.unpack(), proof_only(low_bits(word, count)))
 }
 
 // What one word puts into empty registers, with several to a u64 so that one addition serves them
@@ -129,22 +206,43 @@ inline fn Packed.unpack(self) -> Registers {
 // The Packed effect of each value of a byte, when `place` more bytes follow it. The halves are kept
 // apart so that a filter with up to four stages reads only 16 KB.
 type ByteEffects { low: [[u64; 256]; 8], high: [[u64; 256]; 8] }
+  claim every byte in 0..256 {
+    every place in 0..8 { is_entry(@low[place][byte], @high[place][byte], byte, place) }
+  }
 
 const byte_effects = make_byte_effects()
 
 fn make_byte_effects() -> ByteEffects {
-  var effects = ByteEffects { low: [[0; 256]; 8], high: [[0; 256]; 8] }
+  var low = [[u64(0); 256]; 8], high = [[u64(0); 256]; 8]
   for byte in 0..256 {
-    var state: Registers = [0; max_stages]
-    for bit in reverse 0..8 { step<max_stages>(edit state, u64((byte >> bit) & 1)) }
+    invariant every done in 0..byte {
+      every place in 0..8 { is_entry(low[place][done], high[place][done], done, place) }
+    }
 
     for place in 0..8 {
-      packed = Packed.of(state)
-      effects.low[place][byte] = packed.low
-      effects.high[place][byte] = packed.high
-      for _ in 0..8 { step<max_stages>(edit state, 0) }
+      invariant every done in 0..place { is_entry(low[done][byte], high[done][byte], byte, done) }
+
+      packed = byte_effect(u8(byte), place)
+      low[place][byte] = packed.low
+      high[place][byte] = packed.high
     }
   }
 
-  effects
+  ByteEffects { low, high }
+}
+
+fn byte_effect(byte: u8, place: Int) -> Packed {
+  require 0 <= place < 8
+
+  claim is_entry(result.low, result.high, byte, place)
+
+  var integrators = Integrators.new()
+  for at in 0..8 + 8 * place {
+    invariant integrators.bits == padded(byte, place)[..at], integrators.are_right(max_stages)
+
+    integrators.add_bit<max_stages>(if at < 8 { (byte >> (7 - at)) & 1 } else { 0 })
+  }
+
+  proof fields_pack(integrators.registers, padded(byte, place))
+  Packed.of(integrators.registers)
 }

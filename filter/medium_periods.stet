@@ -7,6 +7,7 @@ import ./blocks { Block }
 import ./combs { Combs }
 import ./correction { Weight }
 import ./integrators { Integrators }
+import ./model { bits_of }
 import ./output
 import ./registers { Registers, byte_spreads }
 import ./settings { Settings }
@@ -121,7 +122,11 @@ simd fn Cascade.run_periods<n, block_count>(
     effect = next
     is_last = bytes.size - at < size
     if not is_last { next = effect_at<n, block_count>(bytes, at, size) }
-    @integrators.add_effect<n>(byte_spreads[size], effect)
+    @integrators.add_effect<n>(
+      byte_spreads[size],
+      effect,
+      proof_only(bits_of(bytes[at - size..at])),
+    )
     weight = @combs.weigh<n>(@integrators.output<n>(), @settings.gain)
     output.store(edit weights, count, weight)
     count += 1

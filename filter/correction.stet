@@ -6,6 +6,7 @@
 
 must not panic
 
+import ./model { weight_of }
 import ./settings { Gain, Stages }
 
 const tap_total = 24
@@ -85,6 +86,22 @@ pub inline fn narrow_weight<n, gain_bits>(oldest: u32, middle: u32, newest: u32)
 
   corrected = i32.wrap(middle *% u32(tap_total + 2 * n) -% (oldest +% newest) *% u32(n))
   small_weight(u32(corrected.clamp(0, i32(tap_total << gain_bits))), 1 << gain_bits)
+}
+
+pub proof fn the_correction_is_the_models(sums: [u64; 3], stages: Stages, gain: Gain) {
+  claim corrected_weight(sums, stages, gain) == weight_of(sums[0], sums[1], sums[2], stages, gain)
+
+  level = 24 * sums[1] + stages * (2 * sums[1] - sums[0] - sums[2])
+  rounding_gives_the_nearest(corrected_weight(sums, stages, gain), level, gain)
+}
+
+proof fn rounding_gives_the_nearest(weight: Int, level: Int, gain: Int) {
+  require gain >= 1
+
+  spec rounded = (2 * level * 1_048_575 + 24 * gain).floor_div(48 * gain)
+  claim if is_nearest_weight(weight, level, 24 * gain) { rounded == weight }
+  claim if level < 0 { rounded <= 0 }
+  claim if level > 24 * gain { rounded >= 1_048_575 }
 }
 
 // Says that weight is part / whole of the twenty-bit scale, to the nearest count. A tie rounds up.

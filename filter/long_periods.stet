@@ -104,7 +104,7 @@ simd fn Cascade.run_stages<n>(edit self, bytes: [u8], edit weights: [Weight]) ->
       @bytes_until_sum -= size
     } else {
       @bytes_until_sum = @period_size
-      weight = @combs.weigh<n>(@integrators.output<n>(), @settings.gain)
+      weight = @combs.weigh<n>(@integrators, @settings)
       output.store(edit weights, count, weight)
       count += 1
     }

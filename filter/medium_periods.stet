@@ -127,7 +127,7 @@ simd fn Cascade.run_periods<n, block_count>(
       effect,
       proof_only(bits_of(bytes[at - size..at])),
     )
-    weight = @combs.weigh<n>(@integrators.output<n>(), @settings.gain)
+    weight = @combs.weigh<n>(@integrators, @settings)
     output.store(edit weights, count, weight)
     count += 1
     if is_last { return count }

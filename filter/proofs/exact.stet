@@ -90,3 +90,13 @@ pub proof fn a_sum_is_at_most_the_gain(bits: Bits, stages: Int, ratio: Int) {
     )
   }
 }
+
+pub proof fn no_bits_give_nothing(stages: Int, ratio: Int) {
+  require stages >= 1, ratio >= 1
+  claim every combs in 0..stages + 1 { combed([], stages, combs, ratio) == 0 }
+  claim moving_sum([], stages, ratio) == 0, ago([], ratio) == []
+
+  prove ago([], ratio) == []
+
+  combs_give_the_moving_sum([], stages, ratio)
+}

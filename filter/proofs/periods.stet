@@ -1,0 +1,70 @@
+// How the model's weights grow as more bits arrive.
+
+import ../model { Bits, ago, latest_weight, period_weights }
+
+// Says that going from the stream `before` to `after` completes just those weights.
+pub spec fn completes(before: Bits, after: Bits, weights: [Int], stages: Int, ratio: Int) -> Bool {
+  require stages >= 0, ratio >= 1
+
+  period_weights(after, stages, ratio) == period_weights(before, stages, ratio) + weights
+}
+
+// Returns the stream as it was when its latest period ended.
+pub spec fn whole_periods(bits: Bits, ratio: Int) -> Bits {
+  require ratio >= 1
+
+  ago(bits, bits.size % ratio)
+}
+
+pub proof fn periods_add_up(size: Int, more: Int, ratio: Int) {
+  require size >= 0, more >= 0, ratio >= 1
+  claim (size + more) / ratio == size / ratio + (size % ratio + more) / ratio
+  claim (size + more) % ratio == (size % ratio + more) % ratio
+}
+
+pub proof fn earlier_weights_stay(bits: Bits, more: Bits, stages: Int, ratio: Int) {
+  require stages >= 0, ratio >= 1
+  claim bits.size / ratio <= (bits + more).size / ratio
+  claim period_weights(bits + more, stages, ratio)[..bits.size / ratio]
+    == period_weights(bits, stages, ratio)
+
+  periods_add_up(bits.size, more.size, ratio)
+  prove every index in 0..bits.size / ratio {
+    period_weights(bits + more, stages, ratio)[index] == period_weights(bits, stages, ratio)[index]
+  } by {
+    a_weight_is_its_periods(bits, index, stages, ratio)
+    a_weight_is_its_periods(bits + more, index, stages, ratio)
+    prove (bits + more)[..(index + 1) * ratio] == bits[..(index + 1) * ratio]
+  }
+}
+
+proof fn a_weight_is_its_periods(bits: Bits, index: Int, stages: Int, ratio: Int) {
+  require stages >= 0, ratio >= 1, 0 <= index < bits.size / ratio
+  claim (index + 1) * ratio <= bits.size
+  claim period_weights(bits, stages, ratio)[index]
+    == latest_weight(bits[..(index + 1) * ratio], stages, ratio)
+}
+
+// Bits that don't go past the end of their period either leave the weights alone, or add one.
+pub proof fn more_bits_arrive(bits: Bits, more: Bits, stages: Int, ratio: Int) {
+  require stages >= 0, ratio >= 1, bits.size % ratio + more.size <= ratio
+
+  spec after = bits + more
+  claim if bits.size % ratio + more.size < ratio {
+    after.size % ratio == bits.size % ratio + more.size
+      and whole_periods(after, ratio) == whole_periods(bits, ratio)
+      and completes(bits, after, [], stages, ratio)
+  } else {
+    after.size % ratio == 0
+      and whole_periods(after, ratio) == after
+      and ago(after, ratio) == whole_periods(bits, ratio)
+      and completes(bits, after, [latest_weight(after, stages, ratio)], stages, ratio)
+  }
+
+  periods_add_up(bits.size, more.size, ratio)
+  earlier_weights_stay(bits, more, stages, ratio)
+  if bits.size % ratio + more.size == ratio {
+    a_weight_is_its_periods(after, bits.size / ratio, stages, ratio)
+    prove after[..(bits.size / ratio + 1) * ratio] == after
+  }
+}

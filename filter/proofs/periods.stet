@@ -22,6 +22,18 @@ pub proof fn periods_add_up(size: Int, more: Int, ratio: Int) {
   claim (size + more) % ratio == (size % ratio + more) % ratio
 }
 
+pub proof fn bytes_complete_periods(size: Int, byte_count: Int, period_size: Int, ratio: Int) {
+  require size >= 0,
+    byte_count >= 0,
+    period_size >= 1,
+    ratio == 8 * period_size,
+    size % ratio % 8 == 0
+  claim (size + 8 * byte_count) / ratio
+    == size / ratio + (size % ratio / 8 + byte_count) / period_size
+
+  periods_add_up(size, 8 * byte_count, ratio)
+}
+
 pub proof fn earlier_weights_stay(bits: Bits, more: Bits, stages: Int, ratio: Int) {
   require stages >= 0, ratio >= 1
   claim bits.size / ratio <= (bits + more).size / ratio

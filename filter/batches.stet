@@ -5,9 +5,16 @@
 
 must not panic
 
+part proofs/batch_columns, proofs/batch_effects
+
 import ./blocks { Block }
-import ./columns { Lanes, SignedBlock, add_products }
-import ./registers { Registers, byte_spreads }
+import ./columns { Factors, Lanes, SignedBlock, add_products }
+import ./proofs/digits { byte_at, digit_total, place_value, products, rewound, spread_digit }
+import ./proofs/exact
+import ./proofs/limits
+import ./proofs/spreads
+import ./model { bits_of }
+import ./registers { Registers, byte_spreads, holds }
 import ./settings { max_stages }
 
 // A batch is shuffled so that each of its blocks has `width` bytes from every step. Then all of a
@@ -30,11 +37,17 @@ const narrow_shape = 3
 const max_blocks = 4
 const max_digits = 6
 
-// The rewound effects of each shuffled block on n stages.
-pub type Batch<n, block_count> { rewound: [[SignedBlock; n]; block_count] }
+// The rewound effects of each shuffled block on n stages. The proofs also keep the bytes, in their
+// own order.
+pub type Batch<n, block_count> {
+  rewound: [[SignedBlock; n]; block_count],
+  pub readonly bytes: ProofOnly<List<u8>>,
+}
 
 // Starts on a wide batch, whose steps have 8 << scale bytes.
 pub inline fn wide<n, scale>(bytes: [Block; 1 << scale]) -> Batch<n, 1 << scale> {
+  claim result.bytes == bytes_of(bytes), scale > 2 or result.has_shape(scale)
+
   var shuffled = copy bytes
   for _ in 0..scale {
     before = shuffled
@@ -45,21 +58,41 @@ pub inline fn wide<n, scale>(bytes: [Block; 1 << scale]) -> Batch<n, 1 << scale>
     }
   }
 
-  Batch.of_shuffled(shuffled)
+  prove scale > 2 or is_shuffle(shuffled, bytes_of(bytes), scale)
+  Batch.of_shuffled(shuffled, proof_only(bytes_of(bytes)))
 }
 
 pub inline fn narrow<n>(bytes: [Block; 2]) -> Batch<n, 2> {
-  Batch.of_shuffled(unzipped<4>(bytes[0], bytes[1]))
+  claim result.bytes == bytes_of(bytes), result.has_shape(narrow_shape)
+
+  Batch.of_shuffled(unzipped<4>(bytes[0], bytes[1]), proof_only(bytes_of(bytes)))
 }
 
-inline fn Batch.of_shuffled(shuffled: [Block; block_count]) -> Batch<n, block_count> {
+inline fn Batch.of_shuffled(
+  shuffled: [Block; block_count],
+  bytes: ProofOnly<List<u8>>,
+) -> Batch<n, block_count> {
+  claim result.bytes == bytes
+  claim every shape in 0..shape_count {
+    if block_count == blocks_in(shape) and is_shuffle(shuffled, bytes, shape) {
+      result.has_shape(shape)
+    }
+  }
+
   var rewound: [[SignedBlock; n]; block_count] = [[[0; 64]; n]; block_count]
   for block in 0..block_count { rewound[block] = columns.rewound_effects<n>(shuffled[block]) }
-  Batch { rewound }
+  Batch { rewound, bytes }
 }
 
 // Cuts two blocks into pieces of `width` bytes, and returns the even pieces and the odd ones.
 inline fn unzipped<width>(first: Block, second: Block) -> [Block; 2] {
+  claim every half in 0..2 {
+    every k in 0..64 {
+      at = (2 * (k / width) + half) * width + k % width
+      result[half][k] == if at < 64 { first[at] } else { second[at - 64] }
+    }
+  }
+
   var halves: [Block; 2] = [[0; 64]; 2]
   for half in 0..2 {
     for k in 0..64 {
@@ -73,8 +106,14 @@ inline fn unzipped<width>(first: Block, second: Block) -> [Block; 2] {
 
 // Returns the effect of each step of a wide batch on one stage.
 pub inline fn Batch.wide_effects<n, block_count, scale>(self, stage: Int) -> [u64; 8] {
-  require 0 <= stage < n
+  require 0 <= stage < n <= max_stages, scale <= 2
+  proved require @has_shape(scale)
 
+  claim every step in 0..8 {
+    result[step] == u64.wrap(step_effect(@bytes, 8 << scale, step, stage))
+  }
+
+  proof wide_columns_fit(@bytes, scale, stage)
   if stage < small_stage_counts[scale] { return pair_totals(@column<scale, 0, max_digits>(stage)) }
 
   var effects = pair_totals(@column<scale, 0, 2>(stage))
@@ -89,9 +128,16 @@ const small_stage_counts = [6, 5, 4]
 
 // Returns the effect of each step of a narrow batch on one stage.
 pub inline fn Batch.narrow_effects(self, stage: Int) -> [u32; 16] {
-  require 0 <= stage < n
+  require 0 <= stage < n <= 4
+  proved require @has_shape(narrow_shape)
+
+  claim every step in 0..16 {
+    result[step] == u32.wrap(step_effect(@bytes, 8, step, stage))
+  }
 
   column = @column<narrow_shape, 0, max_digits>(stage)
+  proof columns.narrow_totals(column)
+  proof narrow_columns_are_effects(@bytes, stage)
   var effects = [u32(0); 16]
   for k in 0..16 { effects[k] = u32.wrap(column[k]) }
   effects
@@ -99,9 +145,17 @@ pub inline fn Batch.narrow_effects(self, stage: Int) -> [u32; 16] {
 
 // Returns the effect of a single step that fills one or two blocks.
 pub inline fn single_effect<n, block_count>(bytes: [Block; block_count]) -> Registers {
-  batch = Batch<n, block_count>.of_shuffled(bytes)
+  require n <= max_stages, block_count <= 2
+
+  claim holds(result, n, bits_of(bytes_of(bytes)))
+
+  batch = Batch<n, block_count>.of_shuffled(bytes, proof_only(bytes_of(bytes)))
   var totals: [Lanes; 12] = [[0; 16]; 12]
   for stage in 0..n {
+    invariant every done in 0..stage {
+      has_single_columns(totals, bytes_of(bytes), narrow_shape + block_count, done)
+    }
+
     at = first_columns[stage]
     if stage < 3 {
       // Any effect on the first three stages fits in an i32, so one column takes all their digits.
@@ -115,7 +169,15 @@ pub inline fn single_effect<n, block_count>(bytes: [Block; block_count]) -> Regi
     }
   }
 
+  spec unpacked = totals
   columns.add_neighbors<4, 12>(edit totals, first_columns[n])
+  proof columns_make_a_single_effect(
+    unpacked,
+    totals[0],
+    bytes_of(bytes),
+    narrow_shape + block_count,
+    n,
+  )
   columns.effect_of(totals[0], first_columns)
 }
 
@@ -124,29 +186,62 @@ const first_columns: columns.FirstColumns = [0, 1, 2, 3, 5, 8, 11]
 
 // Returns the part of the effects on a stage that comes from digits first..end of the spreads.
 inline fn Batch.column<n, block_count, shape, first, end>(self, stage: Int) -> Lanes {
-  require 0 <= stage < n
+  require 0 <= stage < n <= max_stages
+  proved require @has_shape(shape),
+    end <= max_digits,
+    min(digit_counts[shape][0][stage], end) <= first + 4
+
+  claim is_column(result, @bytes, shape, stage, first, end)
 
   var total: Lanes = [0; 16]
+  proof no_digits_make_a_column(@bytes, shape, stage, first)
   for digit in first..end {
-    if digit >= digit_counts[shape][0][stage] { continue }
+    invariant is_column(total, @bytes, shape, stage, first, digit)
+
+    spec goal = Goal { bytes: @bytes, shape, stage, digit }
+    if digit >= digit_counts[shape][0][stage] {
+      proof goal.is_all_zeros(total, first)
+      continue
+    }
 
     // A long chain of multiplications would hold everything up, so it's shared among several sums.
     product_count = (stage + 1 - digit) * block_count
     sum_count = if product_count > 8 { 4 } else if product_count > 4 { 2 } else { 1 }
     var sums: [Lanes; 4] = [[0; 16]; 4]
+    proof goal.starts(n)
     for distance in reverse 0..n {
+      invariant goal.is_reached(sums, distance - 1, 0)
+
       for block in 0..block_count {
+        invariant goal.is_reached(sums, distance, block)
+
         if distance <= stage and digit < digit_counts[shape][block][distance] {
+          spec before = sums
           digits = spread_digits[shape][block][distance][digit]
           add_products(edit sums[block % sum_count], digits, @rewound[block][stage - distance])
+          proof goal.multiplies(
+            before,
+            sums,
+            @rewound[block][stage - distance],
+            distance,
+            block,
+            block % sum_count,
+          )
+        } else {
+          proof goal.skips(sums, distance, block)
         }
       }
+
+      proof goal.ends_a_distance(sums, distance)
     }
 
+    spec lower_digits = total
     for k in 0..16 {
       sum = (sums[0][k] +% sums[1][k]) +% (sums[2][k] +% sums[3][k])
       total[k] = total[k] +% (sum <<% (8 * (digit - first) % 32))
     }
+
+    proof goal.joins_its_column(lower_digits, total, sums, first)
   }
 
   total
@@ -154,10 +249,27 @@ inline fn Batch.column<n, block_count, shape, first, end>(self, stage: Int) -> L
 
 // Adds up each pair of lanes. Going through bytes costs nothing, and lets a pair be one u64.
 inline fn pair_totals(lanes: Lanes) -> [u64; 8] {
+  claim every k in 0..8 { result[k] == u64.wrap(columns.total(lanes, 8, k)) }
+
+  proof columns.narrow_totals(lanes)
   var bytes: Block = [0; 64], totals = [u64(0); 8]
-  for k in 0..16 { bytes.store_le32(4 * k, u32.wrap(lanes[k])) }
+  for k in 0..16 {
+    invariant every done in 0..k { bytes.load_le32(4 * done) == u32.wrap(lanes[done]) }
+
+    bytes.store_le32(4 * k, u32.wrap(lanes[k]))
+  }
+
   for k in 0..8 {
+    invariant every done in 0..k {
+      totals[done] == u64.wrap(lanes[2 * done] +% lanes[2 * done + 1])
+    }
+
     pair = bytes.load_le64(8 * k)
+    prove pair == u32.wrap(lanes[2 * k]) + (1 << 32) * u32.wrap(lanes[2 * k + 1]) by {
+      prove bytes.load_le32(4 * (2 * k)) == u32.wrap(lanes[2 * k])
+      prove bytes.load_le32(4 * (2 * k + 1)) == u32.wrap(lanes[2 * k + 1])
+    }
+
     totals[k] = u64.wrap(Int.wrap(pair +% (pair <<% 32)) >> 32)
   }
 
@@ -168,14 +280,35 @@ inline fn pair_totals(lanes: Lanes) -> [u64; 8] {
 // between stages, and digit.
 type SpreadDigits = [[[[Block; max_digits]; max_stages]; max_blocks]; shape_count]
 
-const spread_digits = make_spread_digits()
+type CheckedDigits = SpreadDigits
+  where every shape in 0..shape_count {
+    every block in 0..shapes[shape].block_count {
+      every distance in 0..max_stages {
+        every digit in 0..max_digits {
+          every k in 0..64 {
+            it[shape][block][distance][digit][k]
+              == u8.wrap(byte_spreads[bytes_left(shape, block, k)][distance] >> (8 * digit))
+          }
+        }
+      }
+    }
+  }
+
+// Returns how many bytes there are from place k of a shuffled block to the end of its step.
+fn bytes_left(shape: Int, block: Int, k: Int) -> Int {
+  require 0 <= shape < shape_count, 0 <= block < max_blocks, 0 <= k < 64
+
+  (shapes[shape].block_count - block) * shapes[shape].width - k % shapes[shape].width
+}
+
+const spread_digits: CheckedDigits = make_spread_digits()
 
 fn make_spread_digits() -> SpreadDigits {
   var digits: SpreadDigits = [[[[[0; 64]; max_digits]; max_stages]; max_blocks]; shape_count]
   for index, shape in shapes {
     for block in 0..shape.block_count {
       for k in 0..64 {
-        spread = byte_spreads[(shape.block_count - block) * shape.width - k % shape.width]
+        spread = byte_spreads[bytes_left(index, block, k)]
         columns.set_digits(edit digits[index][block], k, spread)
       }
     }
@@ -184,10 +317,26 @@ fn make_spread_digits() -> SpreadDigits {
   digits
 }
 
-// How many of those digits have to be multiplied, since the rest are all zeros.
-const digit_counts = make_digit_counts()
+// How many of those digits have to be multiplied, since the rest are all zeros. The first block's
+// count for a stage covers every block, and every distance up to that stage.
+type DigitCounts = [[[Int; max_stages]; max_blocks]; shape_count]
 
-fn make_digit_counts() -> [[[Int; max_stages]; max_blocks]; shape_count] {
+type CheckedCounts = DigitCounts
+  where every shape in 0..shape_count {
+    every block in 0..max_blocks {
+      every distance in 0..max_stages {
+        count = it[shape][block][distance]
+        (every stage in distance..max_stages { count <= it[shape][0][stage] })
+          and every digit in 0..max_digits {
+            digit < count or spread_digits[shape][block][distance][digit] == [0; 64]
+          }
+      }
+    }
+  }
+
+const digit_counts: CheckedCounts = make_digit_counts()
+
+fn make_digit_counts() -> DigitCounts {
   var counts = [[[0; max_stages]; max_blocks]; shape_count]
   for shape in 0..shape_count {
     for block in 0..max_blocks {

@@ -116,3 +116,11 @@ pub proof fn bits_of_slice(bytes: [u8], from: Int, to: Int) {
   require 0 <= from <= to <= bytes.size
   claim bits_of(bytes[from..to]) == bits_of(bytes)[8 * from..8 * to]
 }
+
+pub proof fn bits_go_on(bytes: [u8], from: Int, to: Int) {
+  require 0 <= from <= to <= bytes.size
+  claim bits_of(bytes[..to]) == bits_of(bytes[..from]) + bits_of(bytes[from..to])
+
+  bits_join(bytes[..from], bytes[from..to])
+  prove bytes[..from] + bytes[from..to] == bytes[..to]
+}

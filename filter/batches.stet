@@ -39,14 +39,17 @@ const max_digits = 6
 
 // The rewound effects of each shuffled block on n stages. The proofs also keep the bytes, in their
 // own order.
-pub type Batch<n, block_count> {
+pub type Batch<n, block_count, shape> {
   rewound: [[SignedBlock; n]; block_count],
   pub readonly bytes: ProofOnly<List<u8>>,
 }
+  claim are_rewound(@rewound, @bytes, shape)
 
 // Starts on a wide batch, whose steps have 8 << scale bytes.
-pub inline fn wide<n, scale>(bytes: [Block; 1 << scale]) -> Batch<n, 1 << scale> {
-  claim result.bytes == bytes_of(bytes), scale > 2 or result.has_shape(scale)
+pub inline fn wide<n, scale>(bytes: [Block; 1 << scale]) -> Batch<n, 1 << scale, scale> {
+  require scale <= 2
+
+  claim result.bytes == bytes_of(bytes)
 
   var shuffled = copy bytes
   for _ in 0..scale {
@@ -58,12 +61,12 @@ pub inline fn wide<n, scale>(bytes: [Block; 1 << scale]) -> Batch<n, 1 << scale>
     }
   }
 
-  prove scale > 2 or is_shuffle(shuffled, bytes_of(bytes), scale)
+  prove is_shuffle(shuffled, bytes_of(bytes), scale)
   Batch.of_shuffled(shuffled, proof_only(bytes_of(bytes)))
 }
 
-pub inline fn narrow<n>(bytes: [Block; 2]) -> Batch<n, 2> {
-  claim result.bytes == bytes_of(bytes), result.has_shape(narrow_shape)
+pub inline fn narrow<n>(bytes: [Block; 2]) -> Batch<n, 2, narrow_shape> {
+  claim result.bytes == bytes_of(bytes)
 
   Batch.of_shuffled(unzipped<4>(bytes[0], bytes[1]), proof_only(bytes_of(bytes)))
 }
@@ -71,16 +74,24 @@ pub inline fn narrow<n>(bytes: [Block; 2]) -> Batch<n, 2> {
 inline fn Batch.of_shuffled(
   shuffled: [Block; block_count],
   bytes: ProofOnly<List<u8>>,
-) -> Batch<n, block_count> {
+) -> Batch<n, block_count, shape> {
+  proved require shape < shape_count,
+    block_count == blocks_in(shape),
+    is_shuffle(shuffled, bytes, shape)
+
   claim result.bytes == bytes
-  claim every shape in 0..shape_count {
-    if block_count == blocks_in(shape) and is_shuffle(shuffled, bytes, shape) {
-      result.has_shape(shape)
-    }
-  }
 
   var rewound: [[SignedBlock; n]; block_count] = [[[0; 64]; n]; block_count]
-  for block in 0..block_count { rewound[block] = columns.rewound_effects<n>(shuffled[block]) }
+  for block in 0..block_count {
+    invariant every done in 0..block {
+      every stage in 0..n {
+        is_rewound_shuffle(rewound[done][stage], bytes, shape, done, stage)
+      }
+    }
+
+    rewound[block] = columns.rewound_effects<n>(shuffled[block])
+  }
+
   Batch { rewound, bytes }
 }
 
@@ -104,20 +115,19 @@ inline fn unzipped<width>(first: Block, second: Block) -> [Block; 2] {
   halves
 }
 
-// Returns the effect of each step of a wide batch on one stage.
-pub inline fn Batch.wide_effects<n, block_count, scale>(self, stage: Int) -> [u64; 8] {
-  require 0 <= stage < n <= max_stages, scale <= 2
-  proved require @has_shape(scale)
+// Returns the effect of each step of a wide batch on one stage. Its shape is its scale.
+pub inline fn Batch.wide_effects(self, stage: Int) -> [u64; 8] {
+  require 0 <= stage < n <= max_stages, shape <= 2
 
   claim every step in 0..8 {
-    result[step] == u64.wrap(step_effect(@bytes, 8 << scale, step, stage))
+    result[step] == u64.wrap(step_effect(@bytes, 8 << shape, step, stage))
   }
 
-  proof wide_columns_fit(@bytes, scale, stage)
-  if stage < small_stage_counts[scale] { return pair_totals(@column<scale, 0, max_digits>(stage)) }
+  proof wide_columns_fit(@bytes, shape, stage)
+  if stage < small_stage_counts[shape] { return pair_totals(@column<0, max_digits>(stage)) }
 
-  var effects = pair_totals(@column<scale, 0, 2>(stage))
-  high = pair_totals(@column<scale, 2, max_digits>(stage))
+  var effects = pair_totals(@column<0, 2>(stage))
+  high = pair_totals(@column<2, max_digits>(stage))
   for k in 0..8 { effects[k] = effects[k] +% (high[k] <<% 16) }
   effects
 }
@@ -128,14 +138,13 @@ const small_stage_counts = [6, 5, 4]
 
 // Returns the effect of each step of a narrow batch on one stage.
 pub inline fn Batch.narrow_effects(self, stage: Int) -> [u32; 16] {
-  require 0 <= stage < n <= 4
-  proved require @has_shape(narrow_shape)
+  require 0 <= stage < n <= 4, shape == narrow_shape
 
   claim every step in 0..16 {
     result[step] == u32.wrap(step_effect(@bytes, 8, step, stage))
   }
 
-  column = @column<narrow_shape, 0, max_digits>(stage)
+  column = @column<0, max_digits>(stage)
   proof columns.narrow_totals(column)
   proof narrow_columns_are_effects(@bytes, stage)
   var effects = [u32(0); 16]
@@ -149,7 +158,10 @@ pub inline fn single_effect<n, block_count>(bytes: [Block; block_count]) -> Regi
 
   claim holds(result, n, bits_of(bytes_of(bytes)))
 
-  batch = Batch<n, block_count>.of_shuffled(bytes, proof_only(bytes_of(bytes)))
+  batch = Batch<n, block_count, narrow_shape + block_count>.of_shuffled(
+    bytes,
+    proof_only(bytes_of(bytes)),
+  )
   var totals: [Lanes; 12] = [[0; 16]; 12]
   for stage in 0..n {
     invariant every done in 0..stage {
@@ -159,13 +171,11 @@ pub inline fn single_effect<n, block_count>(bytes: [Block; block_count]) -> Regi
     at = first_columns[stage]
     if stage < 3 {
       // Any effect on the first three stages fits in an i32, so one column takes all their digits.
-      totals[at] = batch.column<narrow_shape + block_count, 0, 4>(stage)
+      totals[at] = batch.column<0, 4>(stage)
     } else {
-      totals[at] = batch.column<narrow_shape + block_count, 0, 2>(stage)
-      totals[at + 1] = batch.column<narrow_shape + block_count, 2, 4>(stage)
-      if stage > 3 {
-        totals[at + 2] = batch.column<narrow_shape + block_count, 4, 6>(stage)
-      }
+      totals[at] = batch.column<0, 2>(stage)
+      totals[at + 1] = batch.column<2, 4>(stage)
+      if stage > 3 { totals[at + 2] = batch.column<4, 6>(stage) }
     }
   }
 
@@ -187,9 +197,7 @@ const first_columns: columns.FirstColumns = [0, 1, 2, 3, 5, 8, 11]
 // Returns the part of the effects on a stage that comes from digits first..end of the spreads.
 inline fn Batch.column<n, block_count, shape, first, end>(self, stage: Int) -> Lanes {
   require 0 <= stage < n <= max_stages
-  proved require @has_shape(shape),
-    end <= max_digits,
-    min(digit_counts[shape][0][stage], end) <= first + 4
+  proved require end <= max_digits, min(digit_counts[shape][0][stage], end) <= first + 4
 
   claim is_column(result, @bytes, shape, stage, first, end)
 

@@ -20,9 +20,7 @@ fn blocks_of<count>(bytes: [u8]) -> [Block; count] {
 fn wide_agrees<scale>(bytes: [u8]) -> Bool {
   batch = wide<max_stages, scale>(blocks_of<1 << scale>(bytes))
   plain = bytes[..64 << scale].chunks(8 << scale).map(plain_effect)
-  [0, 1, 2, 3, 4, 5].all(
-    stage => batch.wide_effects<scale>(stage) == plain.map(step => step[stage])
-  )
+  [0, 1, 2, 3, 4, 5].all(stage => batch.wide_effects(stage) == plain.map(step => step[stage]))
 }
 
 fn narrow_agrees(bytes: [u8]) -> Bool {

@@ -2,7 +2,12 @@
 
 must not panic
 
-import ./registers { Registers }
+part proofs/lanes
+
+import ./model { Bits, ago }
+import ./proofs/exact { combed, effect }
+import ./proofs/spreads
+import ./registers { Registers, is_spread }
 import ./settings { max_stages }
 
 // A number that wraps. u32 will do for a small gain, and gives twice as many lanes.
@@ -34,6 +39,14 @@ pub u64 is Register {
 pub type Saved { registers: Registers, delays: [u64; max_stages], recent_sums: [u64; 2] }
 
 pub fn Saved.new() -> Saved {
+  claim every n in 1..max_stages + 1 {
+    every ratio in 1..257 {
+      result.is_right<u32>([], n, ratio) and result.is_right<u64>([], n, ratio)
+    }
+  } by {
+    exact.no_bits_give_nothing(n, ratio)
+  }
+
   Saved { registers: [0; max_stages], delays: [0; max_stages], recent_sums: [0; 2] }
 }
 
@@ -44,7 +57,15 @@ pub type Cascade<R: Register, lanes, n> {
   recent_sums: [[R; lanes]; 2],
 }
 
-pub inline fn Cascade.load(saved: Saved) -> Cascade<R, lanes, n> {
+pub inline fn Cascade.load(
+  saved: Saved,
+  bits: ProofOnly<Bits>,
+  ratio: ProofOnly<Int>,
+) -> Cascade<R, lanes, n> {
+  claim if saved.is_right<R>(bits, n, ratio) {
+    result.has_integrated(bits) and result.has_combed(bits, ratio)
+  }
+
   zeros = [R.from(0); lanes]
   var registers = [zeros; n], delays = [zeros; n]
   for stage in 0..n {
@@ -56,7 +77,9 @@ pub inline fn Cascade.load(saved: Saved) -> Cascade<R, lanes, n> {
   Cascade { registers, delays, recent_sums: [[R.from(oldest); lanes], [R.from(middle); lanes]] }
 }
 
-pub inline fn Cascade.save(self, edit saved: Saved) {
+pub inline fn Cascade.save(self, edit saved: Saved, bits: ProofOnly<Bits>, ratio: ProofOnly<Int>) {
+  claim if @has_integrated(bits) and @has_combed(bits, ratio) { saved.is_right<R>(bits, n, ratio) }
+
   for stage in 0..n {
     saved.registers[stage] = @registers[stage][0].widened()
     saved.delays[stage] = @delays[stage][0].widened()
@@ -71,26 +94,63 @@ pub inline fn Cascade.integrate(
   edit self,
   count: Int,
   spread: Registers,
+  steps: ProofOnly<Steps>,
   effects_on: fn(Int) -> [R; lanes],
 ) -> [R; lanes] {
-  require 1 <= count <= lanes
+  require 1 <= count <= lanes, n <= max_stages
+  proved require steps.has(count), is_spread(spread, steps.size), @has_integrated(steps.through(0))
+  proved require every stage in 0..n { are_added(effects_on(stage), steps, count, stage, 0) }
+
+  claim @has_integrated(steps.through(count)), are_integrated(result, steps, count, n - 1, 1)
+  claim @delays == old @delays, @recent_sums == old @recent_sums
 
   var after = [R.from(0); lanes], before = [after; n], next = effects_on(0)
   for stage in 0..n {
+    invariant stage == n or are_added(next, steps, count, stage, 0)
+    invariant stage == 0 or are_integrated(after, steps, count, stage - 1, 1)
+    invariant every done in 0..stage { are_integrated(before[done], steps, count, done, 0) }
+    invariant every other in 0..n {
+      is_all(@registers[other], effect(steps.through(if other < stage { count } else { 0 }), other))
+    }
+
     // Asking a stage ahead gives the processor work to do while it waits for each running sum.
     var added = copy next
     if stage + 1 < n { next = effects_on(stage + 1) }
 
     for earlier in 0..n {
+      invariant are_added(added, steps, count, stage, min(earlier, stage))
+
       if earlier < stage {
+        spec so_far = added
         factor = R.from(spread[stage - earlier])
         for k in 0..lanes { added[k] = added[k].plus(before[earlier][k].times(factor)) }
+        proof an_earlier_stage_is_added(
+          so_far,
+          added,
+          before[earlier],
+          spread[stage - earlier],
+          steps,
+          count,
+          stage,
+          earlier,
+        )
       }
     }
 
     after = running_sums(added)
+    spec sums = after
     for k in 0..lanes { after[k] = after[k].plus(@registers[stage][k]) }
-    for k in 0..lanes { before[stage][k] = after[k].minus(added[k]) }
+    before[stage] = differences(after, added)
+    proof a_stage_is_integrated(
+      added,
+      sums,
+      @registers[stage],
+      after,
+      before[stage],
+      steps,
+      count,
+      stage,
+    )
     @registers[stage] = in_every_lane(after, count - 1)
   }
 
@@ -99,18 +159,53 @@ pub inline fn Cascade.integrate(
 
 // Takes the last integrator's output for `count` periods. Returns the three sums that the
 // correction needs for each, oldest first.
-pub inline fn Cascade.comb(edit self, count: Int, integrated: [R; lanes]) -> [[R; lanes]; 3] {
+pub inline fn Cascade.comb(
+  edit self,
+  count: Int,
+  integrated: [R; lanes],
+  periods: ProofOnly<Steps>,
+) -> [[R; lanes]; 3] {
   require 1 <= count <= lanes
+  proved require periods.has(count), @has_combed(periods.through(0), periods.size)
+  proved require are_integrated(integrated, periods, count, n - 1, 1)
+
+  claim @has_combed(periods.through(count), periods.size), @registers == old @registers
+  claim are_oldest(result[0], periods, count, n), are_combed(result[1], periods, count, n, n, 0)
+  claim are_combed(result[2], periods, count, n, n, 1)
 
   // A true sum fits in a register, so these wrapping differences undo the integrators' wrapping.
   var sums = copy integrated
   for stage in 0..n {
+    invariant are_combed(sums, periods, count, n, stage, 1)
+    invariant every other in 0..n {
+      is_all(
+        @delays[other],
+        combed(periods.through(if other < stage { count } else { 0 }), n, other, periods.size),
+      )
+    }
+
+    spec inputs = sums
     previous = delayed(sums, count, edit @delays[stage])
-    for k in 0..lanes { sums[k] = sums[k].minus(previous[k]) }
+    sums = differences(sums, previous)
+    proof a_comb_takes_differences(inputs, previous, sums, periods, count, n, stage)
+  }
+
+  prove every k in 1..count + 1 {
+    ago(periods.through(k), periods.size) == periods.through(k - 1)
+  } by {
+    periods.follow_on(count, k - 1)
   }
 
   middle = delayed(sums, count, edit @recent_sums[1])
   [delayed(middle, count, edit @recent_sums[0]), middle, sums]
+}
+
+inline fn differences<R: Register, lanes>(row: [R; lanes], less: [R; lanes]) -> [R; lanes] {
+  claim every k in 0..lanes { result[k] == row[k].minus(less[k]) }
+
+  var left = copy row
+  for k in 0..lanes { left[k] = left[k].minus(less[k]) }
+  left
 }
 
 // Moves a row along by a lane. `delay` fills the gap, and then keeps the last of `count` values.
@@ -120,6 +215,9 @@ inline fn delayed<R: Register, lanes>(
   edit delay: [R; lanes],
 ) -> [R; lanes] {
   require 1 <= count <= lanes
+
+  claim result[0] == (old delay)[lanes - 1], every k in 1..lanes { result[k] == row[k - 1] }
+  claim every k in 0..lanes { delay[k] == row[count - 1] }
 
   var moved = [R.from(0); lanes]
   for k in 0..lanes {
@@ -134,6 +232,8 @@ inline fn delayed<R: Register, lanes>(
 inline fn in_every_lane<R: Register, lanes>(row: [R; lanes], lane: Int) -> [R; lanes] {
   require 0 <= lane < lanes
 
+  claim every k in 0..lanes { result[k] == row[lane] }
+
   indexes = [lane; lanes]
   var copies = [R.from(0); lanes]
   for k in 0..lanes { copies[k] = row[indexes[k]] }
@@ -141,12 +241,21 @@ inline fn in_every_lane<R: Register, lanes>(row: [R; lanes], lane: Int) -> [R; l
 }
 
 inline fn running_sums<R: Register, lanes>(row: [R; lanes]) -> [R; lanes] {
+  require lanes <= 16
+
+  claim are_running_sums(result, row)
+
   sums = carried<R, lanes, 4>(carried<R, lanes, 2>(carried<R, lanes, 1>(row)))
   if lanes > 8 { carried<R, lanes, 8>(sums) } else { sums }
 }
 
 // Given running sums that start again every `size` lanes, returns ones that go twice as far.
 inline fn carried<R: Register, lanes, size>(sums: [R; lanes]) -> [R; lanes] {
+  claim every k in 0..lanes {
+    result[k]
+      == if k % (2 * size) >= size { sums[k].plus(sums[k / size * size - 1]) } else { sums[k] }
+  }
+
   var carries = [R.from(0); lanes]
   for k in 0..lanes {
     carries[k] = if k % (2 * size) >= size { sums[k / size * size - 1] } else { R.from(0) }

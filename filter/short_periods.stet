@@ -4,11 +4,18 @@
 
 must not panic
 
+part proofs/short_periods
+
 import ./batches
 import ./blocks { Block }
-import ./correction { Weight }
-import ./lanes { Cascade, Saved }
+import ./correction { Weight, corrected_weight }
+import ./lanes { Cascade, Register, Saved, Steps, are_combed, are_oldest }
+import ./model { Bits, ago, bits_of, latest_weight, moving_sum }
 import ./output
+import ./proofs/digits { byte_at }
+import ./proofs/exact
+import ./proofs/periods { completes }
+import ./proofs/spreads
 import ./registers { byte_spreads }
 import ./settings { Settings, Stages }
 
@@ -21,25 +28,60 @@ type Scale = Int where 0 <= it <= 2
 type WaitingSize = Int where 0 <= it < 32
 
 // The integrators only take whole periods. The bytes of an unfinished one wait at the end of
-// `recent`, which has the stream's latest 64.
+// `recent`, which has the stream's latest 64. The proofs also keep the settings, and the bits of
+// the whole periods.
 pub type Filter {
   stages: Stages,
   scale: Scale,
   saved: Saved,
   recent: Block,
   waiting_size: WaitingSize,
+  chosen: ProofOnly<Settings>,
+  taken: ProofOnly<Bits>,
 }
   claim @waiting_size < 8 << @scale
+  claim @stages == @chosen.stages, 64 << @scale == @chosen.ratio, @taken.size % @chosen.ratio == 0
+  claim if @scale == 0 and @stages <= 4 {
+    @saved.is_right<u32>(@taken, @stages, @chosen.ratio)
+  } else {
+    @saved.is_right<u64>(@taken, @stages, @chosen.ratio)
+  }
+
+pub spec fn Filter.settings(self) -> Settings { @chosen }
+
+spec fn Filter.waiting(self) -> List<u8> { @recent[64 - @waiting_size..] }
+
+// Returns every bit that the filter has taken in.
+pub spec fn Filter.bits(self) -> Bits { @taken + bits_of(@waiting()) }
+
+// Says that the filter has taken in `more` since it was `before`, which completed those weights.
+pub spec fn Filter.has_filtered(self, more: Bits, weights: [Int], before: Filter) -> Bool {
+  @settings() == before.settings()
+    and @bits() == before.bits() + more
+    and completes(before.bits(), @bits(), weights, @settings().stages, @settings().ratio)
+}
 
 pub fn Filter.new(settings: Settings) -> Filter {
   require suits(settings)
 
+  claim result.settings() == settings, result.bits() == []
+
   scale = if settings.ratio == 64 { 0 } else if settings.ratio == 128 { 1 } else { 2 }
-  Filter { stages: settings.stages, scale, saved: Saved.new(), recent: [0; 64], waiting_size: 0 }
+  Filter {
+    stages: settings.stages,
+    scale,
+    saved: Saved.new(),
+    recent: [0; 64],
+    waiting_size: 0,
+    chosen: proof_only(settings),
+    taken: proof_only([]),
+  }
 }
 
 // Takes in the bytes, and returns a weight for each period that they complete.
 pub inline fn Filter.push(edit self, bytes: [u8]) -> List<Weight> {
+  claim @has_filtered(bits_of(bytes), result, old self)
+
   var weights = zeros(@room_for(bytes.size))
   weights.truncate(@run(bytes, edit weights))
   weights
@@ -55,7 +97,7 @@ inline fn zeros(size: Size) -> List<Weight> {
 pub inline fn Filter.run(edit self, bytes: [u8], edit weights: [Weight]) -> Size {
   proved require @room_for(bytes.size) <= weights.size
 
-  claim result <= weights.size
+  claim result <= weights.size, @has_filtered(bits_of(bytes), weights[..result], old self)
 
   match @stages {
     1 => @run_stages<1>(bytes, edit weights)
@@ -73,9 +115,9 @@ pub inline fn Filter.room_for(self, size: Size) -> Int {
 }
 
 inline fn Filter.run_stages<n>(edit self, bytes: [u8], edit weights: [Weight]) -> Size {
-  proved require @room_for(bytes.size) <= weights.size
+  proved require n == @stages, @room_for(bytes.size) <= weights.size
 
-  claim result <= weights.size
+  claim result <= weights.size, @has_filtered(bits_of(bytes), weights[..result], old self)
 
   match @scale {
     0 => if n <= 4 {
@@ -90,56 +132,121 @@ inline fn Filter.run_stages<n>(edit self, bytes: [u8], edit weights: [Weight]) -
 
 // With periods of 8 bytes and up to four stages, the gain is at most 2^24, so u32s are wide enough.
 simd fn Filter.run_narrow<n>(edit self, bytes: [u8], edit weights: [Weight]) -> Size {
-  proved require @scale == 0, @room_for(bytes.size) <= weights.size
+  proved require n == @stages, n <= 4, @scale == 0, @room_for(bytes.size) <= weights.size
 
-  claim result <= weights.size
+  claim result <= weights.size, @has_filtered(bits_of(bytes), weights[..result], old self)
 
   var at = -@waiting_size, done: Size = 0
   count = (bytes.size - at) >> 3
+  spec chunk = Chunk { taken: @taken, bytes: @waiting() + bytes, stages: n, ratio: 64 }
   var first = @start_chunk<0>(bytes)
-  if count == 0 { return 0 }
+  if count == 0 {
+    proof chunk.ends(old self, self, bytes, weights[..0])
+    return 0
+  }
 
-  var cascade = Cascade<u32, 16, n>.load(@saved)
+  proof chunk.starts()
+  var cascade = Cascade<u32, 16, n>.load(@saved, proof_only(@taken), proof_only(64))
   loop {
     invariant done % 16 == 0, done < count
+    invariant at == 8 * done - old @waiting_size, chunk.has_block(first, 8 * done)
+    invariant chunk.is_filtered(cascade, weights, done)
     decreases count - done
 
-    batch = batches.narrow<n>(load_batch<2>(first, bytes, at))
-    size = min(count - done, 16)
-    integrated = cascade.integrate(size, byte_spreads[8], stage => batch.narrow_effects(stage))
-    [oldest, middle, newest] = cascade.comb(size, integrated)
-    output.store_row<16>(
+    batch = load_batch<2>(first, bytes, at)
+    proof chunk.has_its_batch(batch, (old self).waiting(), bytes, 8 * done)
+    run_narrow_batch<n>(
+      edit cascade,
+      batch,
+      min(count - done, 16),
       edit weights,
       done,
-      k => correction.narrow_weight<n, 6 * n>(oldest[k], middle[k], newest[k]),
+      proof_only(chunk),
     )
-
     (done, at) = (done + 16, at + 128)
     if done >= count { break }
     first = blocks.load(bytes[at..])
   }
 
-  cascade.save(edit @saved)
+  @taken = proof_only(chunk.through(count))
+  proof chunk.has_whole_periods(count)
+  cascade.save(edit @saved, @taken, proof_only(chunk.ratio))
+  proof chunk.ends(old self, self, bytes, weights[..count])
   count
 }
 
-simd fn Filter.run_wide<n, scale>(edit self, bytes: [u8], edit weights: [Weight]) -> Size {
-  proved require @scale == scale, @room_for(bytes.size) <= weights.size
+// Takes in `count` periods, and stores their weights after the `done` that are there.
+inline fn run_narrow_batch<n>(
+  edit cascade: Cascade<u32, 16, n>,
+  bytes: [Block; 2],
+  count: Int,
+  edit weights: [Weight],
+  done: Size,
+  chunk: ProofOnly<Chunk>,
+) {
+  require 1 <= count <= 16
+  proved require done + 16 <= weights.size, chunk.stages == n, chunk.ratio == 64
+  proved require chunk.is_filtered(cascade, weights, done),
+    chunk.has_batch(batches.bytes_of(bytes), 8 * done, 8 * count)
 
-  claim result <= weights.size
+  claim chunk.is_filtered(cascade, weights, done + count)
+
+  spec each_period = chunk.steps(8 * done, 8)
+  batch = batches.narrow<n>(bytes)
+  proof registers.byte_spreads_are_right(8)
+  proof chunk.has_its_steps(batch.bytes, 8 * done, 8, count)
+  proof chunk.has_its_periods(done, count)
+  integrated = cascade.integrate(
+    count,
+    byte_spreads[8],
+    proof_only(each_period),
+    stage => batch.narrow_effects(stage),
+  )
+  [oldest, middle, newest] = cascade.comb(count, integrated, proof_only(each_period))
+  proof narrow_sums_give_weights<n>(oldest, middle, newest, each_period, count)
+  output.store_row<16>(
+    edit weights,
+    done,
+    k => correction.narrow_weight<n, 6 * n>(oldest[k], middle[k], newest[k]),
+  )
+}
+
+simd fn Filter.run_wide<n, scale>(edit self, bytes: [u8], edit weights: [Weight]) -> Size {
+  proved require n == @stages,
+    n > 4 or scale > 0,
+    @scale == scale,
+    @room_for(bytes.size) <= weights.size
+
+  claim result <= weights.size, @has_filtered(bits_of(bytes), weights[..result], old self)
 
   var at = -@waiting_size, done: Size = 0
   count = (bytes.size - at) >> (3 + scale)
+  spec size = 8 << scale
+  spec chunk = Chunk { taken: @taken, bytes: @waiting() + bytes, stages: n, ratio: 8 * size }
   var first = @start_chunk<scale>(bytes)
-  if count == 0 { return 0 }
+  if count == 0 {
+    proof chunk.ends(old self, self, bytes, weights[..0])
+    return 0
+  }
 
-  var cascade = Cascade<u64, 8, n>.load(@saved)
+  proof chunk.starts()
+  var cascade = Cascade<u64, 8, n>.load(@saved, proof_only(@taken), proof_only(64 << scale))
   while count - done > (if scale == 2 { 4 } else { 0 }) {
     invariant done % 8 == 0
+    invariant at == size * done - old @waiting_size, chunk.has_block(first, size * done)
+    invariant chunk.is_filtered(cascade, weights, min(done, count))
     decreases count - done
 
     batch = load_batch<1 << scale>(first, bytes, at)
-    run_batch<n, scale, 1>(edit cascade, batch, min(count - done, 8), edit weights, done)
+    proof chunk.has_its_batch(batch, (old self).waiting(), bytes, size * done)
+    run_batch<n, scale, 1>(
+      edit cascade,
+      batch,
+      min(count - done, 8),
+      edit weights,
+      done,
+      proof_only(chunk),
+    )
     (done, at) = (done + 8, at + (64 << scale))
     first = blocks.load(bytes[min(at, bytes.size)..])
   }
@@ -147,10 +254,15 @@ simd fn Filter.run_wide<n, scale>(edit self, bytes: [u8], edit weights: [Weight]
   // Up to four long periods take less work as two steps each, which leaves half as many blocks.
   if scale == 2 and done < count {
     batch = load_batch<2>(first, bytes, at)
-    run_batch<n, 1, 2>(edit cascade, batch, count - done, edit weights, done)
+    proof chunk.has_its_batch(batch, (old self).waiting(), bytes, size * done)
+    run_batch<n, 1, 2>(edit cascade, batch, count - done, edit weights, done, proof_only(chunk))
   }
 
-  cascade.save(edit @saved)
+  prove chunk.is_filtered(cascade, weights, count)
+  @taken = proof_only(chunk.through(count))
+  proof chunk.has_whole_periods(count)
+  cascade.save(edit @saved, @taken, proof_only(chunk.ratio))
+  proof chunk.ends(old self, self, bytes, weights[..count])
   count
 }
 
@@ -162,17 +274,38 @@ inline fn run_batch<n, scale, steps>(
   count: Int,
   edit weights: [Weight],
   done: Size,
+  chunk: ProofOnly<Chunk>,
 ) {
-  require 1 <= count <= 8 / steps
-  proved require done + 8 <= weights.size
+  spec size = steps * (8 << scale)
 
+  require 1 <= count <= 8 / steps
+  proved require done + 8 <= weights.size, chunk.stages == n, chunk.ratio == 8 * size
+  proved require chunk.is_filtered(cascade, weights, done),
+    chunk.has_batch(batches.bytes_of(bytes), size * done, size * count)
+
+  claim chunk.is_filtered(cascade, weights, done + count)
+
+  spec each_step = chunk.steps(size * done, 8 << scale)
+  spec each_period = chunk.steps(size * done, size)
   batch = batches.wide<n, scale>(bytes)
   spread = byte_spreads[8 << scale]
-  after_steps = cascade.integrate(count * steps, spread, stage => batch.wide_effects<scale>(stage))
+  proof registers.byte_spreads_are_right(8 << scale)
+  proof chunk.has_its_steps(batch.bytes, size * done, 8 << scale, count * steps)
+  proof chunk.has_its_periods(done, count)
+  prove every k in 0..count + 1 { each_period.through(k) == each_step.through(k * steps) }
+  after_steps = cascade.integrate(
+    count * steps,
+    spread,
+    proof_only(each_step),
+    stage => batch.wide_effects(stage),
+  )
   var integrated = [u64(0); 8]
   for k in 0..8 { integrated[k] = after_steps[((k + 1) * steps - 1) % 8] }
 
-  [oldest, middle, newest] = cascade.comb(count, integrated)
+  [oldest, middle, newest] = cascade.comb(count, integrated, proof_only(each_period))
+  proof wide_sums_give_weights<n, (5 + scale + steps) * n>(
+    oldest, middle, newest, each_period, count,
+  )
   output.store_row<8>(
     edit weights,
     done,
@@ -182,7 +315,13 @@ inline fn run_batch<n, scale, steps>(
 
 // Returns the first block of the waiting bytes and the chunk together, and keeps the chunk's end.
 inline fn Filter.start_chunk<scale>(edit self, bytes: [u8]) -> Block {
+  spec all = (old self).waiting() + bytes
+
   proved require @scale == scale
+
+  claim every k in 0..64 { result[k] == byte_at(all, k) }
+  claim @waiting_size == all.size % (8 << scale), @waiting() == all[all.size - @waiting_size..]
+  claim @saved == old @saved, @taken == old @taken, @chosen == old @chosen
 
   head = blocks.load(bytes)
   first = blocks.join(@recent, head, @waiting_size)
@@ -199,6 +338,11 @@ inline fn Filter.start_chunk<scale>(edit self, bytes: [u8]) -> Block {
 // Returns the blocks of a batch that starts with `first`, at bytes[at] or among the waiting bytes.
 inline fn load_batch<count>(first: Block, bytes: [u8], at: Int) -> [Block; count] {
   require -64 < at <= bytes.size
+
+  claim result[0] == first
+  claim every block in 1..count {
+    every k in 0..64 { result[block][k] == byte_at(bytes, at + 64 * block + k) }
+  }
 
   var batch = [first; count]
   for block in 0..count {

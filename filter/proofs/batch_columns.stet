@@ -56,12 +56,12 @@ spec fn is_shuffle(shuffled: [Block], bytes: [u8], shape: Int) -> Bool {
   }
 }
 
-pub spec fn Batch.has_shape(self, shape: Int) -> Bool {
+spec fn are_rewound<n>(effects: [[SignedBlock; n]], bytes: [u8], shape: Int) -> Bool {
   opaque
 
-  0 <= shape < shape_count and block_count == blocks_in(shape) and every block in 0..block_count {
+  0 <= shape < shape_count and effects.size == blocks_in(shape) and every block in 0..effects.size {
     every stage in 0..n {
-      is_rewound_shuffle(@rewound[block][stage], @bytes, shape, block, stage)
+      is_rewound_shuffle(effects[block][stage], bytes, shape, block, stage)
     }
   }
 }

@@ -80,3 +80,24 @@ pub proof fn more_bits_arrive(bits: Bits, more: Bits, stages: Int, ratio: Int) {
     prove after[..(bits.size / ratio + 1) * ratio] == after
   }
 }
+
+pub proof fn many_periods_end(bits: Bits, more: Bits, weights: [Int], stages: Int, ratio: Int) {
+  require stages >= 0, ratio >= 1, bits.size % ratio == 0, weights.size == more.size / ratio
+  require every at in 0..weights.size {
+    end = bits.size + (at + 1) * ratio
+    0 <= end <= bits.size + more.size
+      and weights[at] == latest_weight((bits + more)[..end], stages, ratio)
+  }
+
+  claim completes(bits, bits + more, weights, stages, ratio)
+
+  first = bits.size / ratio
+  periods_add_up(bits.size, more.size, ratio)
+  earlier_weights_stay(bits, more, stages, ratio)
+  prove every index in first..first + weights.size {
+    period_weights(bits + more, stages, ratio)[index] == weights[index - first]
+  } by {
+    a_weight_is_its_periods(bits + more, index, stages, ratio)
+    prove (index + 1) * ratio == bits.size + (index - first + 1) * ratio
+  }
+}

@@ -8,11 +8,15 @@ pub module
 
 must not panic
 
+part filter/proofs/decimator
+
 import ./filter/any_ratio
 import ./filter/correction
 import ./filter/long_periods
 import ./filter/medium_periods
+import ./filter/model { Bits, bits_of }
 import ./filter/packer { Packer }
+import ./filter/proofs/periods { completes }
 import ./filter/settings { Settings }
 import ./filter/short_periods
 
@@ -40,11 +44,43 @@ pub type Decimator {
   // This is push_bits' scratch space. Clearing one on the stack would double a tiny chunk's time.
   batch: [Weight; batch_size],
 }
+  claim if @filter is :any_ratio(_) { @packer.count == 0 } else { @filter.has_whole_bytes() }
+  claim @weights_to_skip == max(@stages() + 1 - @stream().size / @ratio(), 0)
+
+pub spec fn Decimator.stages(self) -> Int { @filter.settings().stages }
+pub spec fn Decimator.ratio(self) -> Int { @filter.settings().ratio }
+
+// Returns every bit that has been pushed so far.
+pub spec fn Decimator.stream(self) -> Bits { @filter.bits() + @packer.held() }
+
+// Returns what the slow version gives for all of those bits.
+pub spec fn Decimator.readings(self) -> List<Int> { model.weights(@stream(), @stages(), @ratio()) }
+
+// Returns what it gives for those bits and some more.
+pub spec fn Decimator.readings_after(self, more: Bits) -> List<Int> {
+  model.weights(@stream() + more, @stages(), @ratio())
+}
+
+// Says that `more` has been pushed since it was `before`.
+pub spec fn Decimator.has_taken(self, more: Bits, before: Decimator) -> Bool {
+  @stages() == before.stages()
+    and @ratio() == before.ratio()
+    and @stream() == before.stream() + more
+}
+
+// Says that as well, and that those weights are the new readings.
+pub spec fn Decimator.has_filtered(self, more: Bits, weights: [Int], before: Decimator) -> Bool {
+  @has_taken(more, before) and @readings() == before.readings() + weights
+}
 
 // Makes a filter that gives a weight for every `ratio` bits. The first comes after
 // (stages + 2) * ratio bits, since earlier ones would be too low.
 pub fn Decimator.new(stages: Int, ratio: Int) -> Decimator fails Refusal {
   claim succeeds == (1 <= stages <= 6 and ratio >= 1 and ratio.power(stages) < 1 << 64)
+  claim if succeeds {
+    result.stages() == stages and result.ratio() == ratio and result.stream() == []
+  }
+
   claim never allocates
 
   Decimator {
@@ -65,13 +101,10 @@ fn quickest_filter(chosen: Settings) -> Filter {
 
 // Takes in the next bytes of the stream, and returns the weights that they complete.
 pub fn Decimator.push(edit self, bytes: [u8]) -> List<Weight> {
+  claim @has_filtered(bits_of(bytes), result, old self)
   claim terminates
 
-  if @packer.count > 0 {
-    var weights = List<Weight>()
-    @push_bits(bytes, 0, 8 * bytes.size, weight => weights.push(weight))
-    return weights
-  }
+  if @packer.count > 0 { return @push_unaligned(bytes) }
 
   var weights = match edit @filter {
     :any_ratio(filter) => filter.push(bytes)
@@ -80,31 +113,84 @@ pub fn Decimator.push(edit self, bytes: [u8]) -> List<Weight> {
     :short_periods(filter) => filter.push(bytes)
   }
 
-  if @weights_to_skip > 0 { weights.remove_range(0, @skip_early(weights.size)) }
+  prove @filter.has_filtered(bits_of(bytes), weights, old @filter)
+  proof periods.early_weights_are_skipped(
+    (old self).stream(),
+    @stream(),
+    weights,
+    @stages(),
+    @ratio(),
+  )
+  if @weights_to_skip > 0 {
+    weights.remove_range(0, skip_early(edit @weights_to_skip, weights.size))
+  }
+
+  weights
+}
+
+// Like push, when the bytes don't line up with the stream's own.
+fn Decimator.push_unaligned(edit self, bytes: [u8]) -> List<Weight> {
+  claim @has_filtered(bits_of(bytes), result, old self)
+
+  var weights = List<Weight>(), at = 0
+  while at < 8 * bytes.size {
+    invariant 0 <= at <= 8 * bytes.size, @has_filtered(bits_of(bytes)[..at], weights, old self)
+    decreases 8 * bytes.size - at
+
+    (first, count) = @next_batch(bytes, edit at, 8 * bytes.size)
+    weights.extend(@batch.first_items(count).last_items(count - first))
+  }
+
   weights
 }
 
 // Takes in bits start..end of bytes, and passes each weight that they complete to on_weight. Use
 // this for a chunk that isn't whole bytes, or to stay off the heap.
 pub fn Decimator.push_bits(edit self, bytes: [u8], start: Int, end: Int, on_weight: fn(Weight)) {
+  spec given = (old self).readings().size
+
   require 0 <= start <= end <= 8 * bytes.size
+
+  claim @has_taken(bits_of(bytes)[start..end], old self)
+
+  // on_weight gets each new reading, once and in order.
+  claim hand_over.calls.size == @readings().size - given except [on_weight]
+  claim before hand_over(weight, _) {
+    (old self).readings_after(bits_of(bytes)[start..end]).get(given + hand_over.calls.size)
+      == weight
+  } except [on_weight]
 
   var at = start
   while at < end {
+    invariant start <= at <= end, @has_taken(bits_of(bytes)[start..at], old self)
+    invariant hand_over.calls.size == @readings().size - given
     decreases end - at
 
-    count = @next_batch(bytes, edit at, end)
-    early = @skip_early(count)
-    for weight in @batch.first_items(count).last_items(count - early) { on_weight(weight) }
+    (first, count) = @next_batch(bytes, edit at, end)
+    weights = @batch.first_items(count).last_items(count - first)
+    prove @stream() + bits_of(bytes)[at..end] == (old self).stream() + bits_of(bytes)[start..end]
+    proof periods.readings_stay(@stream(), bits_of(bytes)[at..end], @stages(), @ratio())
+    spec all = (old self).readings_after(bits_of(bytes)[start..end])
+    spec earlier = @readings().size - weights.size
+    prove every done in 0..weights.size { all.get(earlier + done) == weights[done] }
+    for done, weight in weights {
+      invariant given + hand_over.calls.size == earlier + done
+
+      hand_over(weight, on_weight)
+    }
   }
 }
 
-// Takes in bits from `at` on, and returns how many weights it put in `batch`. This is apart from
-// push_bits so that its claims put no limits on a caller's on_weight.
-fn Decimator.next_batch(edit self, bytes: [u8], edit at: Int, end: Int) -> Size {
+// A claim can't name a closure's calls, but it can name this function's.
+inline fn hand_over(weight: Weight, on_weight: fn(Weight)) { on_weight(weight) }
+
+// Takes in bits from `at` on, and returns where in `batch` their weights start and end. This is
+// apart from push_bits so that its claims put no limits on a caller's on_weight.
+fn Decimator.next_batch(edit self, bytes: [u8], edit at: Int, end: Int) -> (Size, Size) {
   require 0 <= at < end <= 8 * bytes.size
 
-  claim old at < at <= end, result <= batch_size
+  claim old at < at <= end, result.0 <= result.1 <= batch_size
+  claim @has_filtered(bits_of(bytes)[old at..at], @batch[result.0..result.1], old self)
   claim never allocates
   claim terminates
 
@@ -138,14 +224,30 @@ fn Decimator.next_batch(edit self, bytes: [u8], edit at: Int, end: Int) -> Size 
     )
   }
 
-  count
+  prove count <= batch_size, @filter.settings() == (old @filter).settings()
+  prove @filter is :any_ratio(_) or @filter.has_whole_bytes()
+  prove @stream() == (old self).stream() + bits_of(bytes)[old at..at]
+  prove completes((old @filter).bits(), @filter.bits(), @batch[..count], @stages(), @ratio())
+  proof {
+    (old @filter).held_bits_complete_nothing((old @packer).held())
+  }
+
+  proof @filter.held_bits_complete_nothing(@packer.held())
+  proof periods.early_weights_are_skipped(
+    (old self).stream(),
+    @stream(),
+    @batch[..count],
+    @stages(),
+    @ratio(),
+  )
+  (skip_early(edit @weights_to_skip, count), count)
 }
 
 // Returns how many of the next `count` weights come too early, while the filter is still filling.
-fn Decimator.skip_early(edit self, count: Size) -> Size {
+fn skip_early(edit weights_to_skip: Size, count: Size) -> Size {
   claim result <= count
 
-  early = min(count, @weights_to_skip)
-  @weights_to_skip -= early
+  early = min(count, weights_to_skip)
+  weights_to_skip -= early
   early
 }

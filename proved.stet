@@ -1,6 +1,29 @@
-// What follows from giving the weights of filter/model.stet, in an instrument maker's terms.
+// What follows from the claims in decimator.stet, in an instrument maker's terms.
 
-import ./filter/model { Bits, ago, latest_weight, moving_sum, period_weights, weight_of, weights }
+import ./decimator { Decimator, Weight }
+import ./filter/model {
+  Bits, ago, bits_of, latest_weight, moving_sum, period_weights, weight_of, weights,
+}
+import ./filter/proofs/spreads
+
+// However a stream is cut into chunks, the real filter gives the slow version's weights for the
+// whole of it. The rules below are about those weights.
+pub fn chunks_change_nothing(stages: Int, ratio: Int, chunks: [List<u8>]) -> List<Weight> {
+  claim if succeeds {
+    result == weights(bits_of(chunks.flat_map(chunk => chunk)), stages, ratio)
+  }
+
+  var filter = Decimator.new(stages, ratio), found = List<Weight>()
+  for done, chunk in chunks {
+    invariant filter.stages() == stages, filter.ratio() == ratio, found == filter.readings()
+    invariant filter.stream() == bits_of(chunks[..done].flat_map(each => each))
+
+    proof spreads.bits_join(chunks[..done].flat_map(each => each), chunk)
+    found.append(filter.push(chunk))
+  }
+
+  found
+}
 
 // The first weight comes after (stages + 2) * ratio bits, and then there's one every `ratio` bits.
 pub proof fn weights_come_on_time(bits: Bits, stages: Int, ratio: Int) {

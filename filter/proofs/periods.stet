@@ -101,3 +101,32 @@ pub proof fn many_periods_end(bits: Bits, more: Bits, weights: [Int], stages: In
     prove (index + 1) * ratio == bits.size + (index - first + 1) * ratio
   }
 }
+
+pub proof fn periods_end_with_bytes(size: Int, ratio: Int) {
+  require size >= 0, ratio >= 1, size % 8 == 0, ratio % 8 == 0
+  claim size % ratio + 8 <= ratio
+
+  prove size % ratio == 8 * (size / 8 - size / ratio * (ratio / 8))
+}
+
+pub proof fn early_weights_are_skipped(
+  before: Bits,
+  after: Bits,
+  weights: [Int],
+  stages: Int,
+  ratio: Int,
+) {
+  require stages >= 0, ratio >= 1, completes(before, after, weights, stages, ratio)
+
+  spec early = (stages + 1 - before.size / ratio).clamp(0, weights.size)
+  claim after.size / ratio == before.size / ratio + weights.size
+  claim model.weights(after, stages, ratio)
+    == model.weights(before, stages, ratio) + weights[early..]
+}
+
+pub proof fn readings_stay(bits: Bits, more: Bits, stages: Int, ratio: Int) {
+  require stages >= 0, ratio >= 1
+  claim model.weights(bits, stages, ratio).is_prefix_of(model.weights(bits + more, stages, ratio))
+
+  earlier_weights_stay(bits, more, stages, ratio)
+}

@@ -1,0 +1,43 @@
+// What the four kinds of filter have in common.
+
+part of decimator
+
+spec fn Filter.settings(self) -> Settings {
+  match self {
+    :any_ratio(filter) => filter.settings
+    :long_periods(filter) => filter.settings()
+    :medium_periods(filter) => filter.settings()
+    :short_periods(filter) => filter.settings()
+  }
+}
+
+spec fn Filter.bits(self) -> Bits {
+  match self {
+    :any_ratio(filter) => filter.bits()
+    :long_periods(filter) => filter.bits()
+    :medium_periods(filter) => filter.bits()
+    :short_periods(filter) => filter.bits()
+  }
+}
+
+spec fn Filter.has_filtered(self, more: Bits, weights: [Int], before: Filter) -> Bool {
+  @settings() == before.settings()
+    and @bits() == before.bits() + more
+    and completes(before.bits(), @bits(), weights, @settings().stages, @settings().ratio)
+}
+
+spec fn Filter.has_whole_bytes(self) -> Bool {
+  @settings().ratio % 8 == 0 and @bits().size % 8 == 0
+}
+
+// So the packer never delays a weight.
+proof fn Filter.held_bits_complete_nothing(self, held: Bits) {
+  require held.is_empty() or held.size < 8 and @has_whole_bytes()
+  claim completes(@bits(), @bits() + held, [], @settings().stages, @settings().ratio)
+
+  if not held.is_empty() {
+    periods.periods_end_with_bytes(@bits().size, @settings().ratio)
+  }
+
+  periods.more_bits_arrive(@bits(), held, @settings().stages, @settings().ratio)
+}

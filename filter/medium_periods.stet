@@ -179,6 +179,11 @@ inline fn Cascade.run(edit self, bytes: [u8], edit weights: [Weight]) -> Size {
 }
 
 inline fn Cascade.run_stages<n>(edit self, bytes: [u8], edit weights: [Weight]) -> Size {
+  proved require @period_size <= bytes.size < (weights.size + 1) * @period_size,
+    n == @settings.stages
+
+  claim result <= weights.size, @has_filtered(bytes, weights[..result], old self)
+
   if @period_size <= 64 {
     @run_periods<n, 1>(bytes, edit weights)
   } else {

@@ -25,6 +25,16 @@ pub fn chunks_change_nothing(stages: Int, ratio: Int, chunks: [List<u8>]) -> Lis
   found
 }
 
+// These claims aren't on push_bits itself, where they would limit a caller's closure too.
+pub fn pushing_bits_ends_off_the_heap(edit filter: Decimator, bytes: [u8], start: Int, end: Int) {
+  require 0 <= start <= end <= 8 * bytes.size
+
+  claim terminates
+  claim never allocates
+
+  filter.push_bits(bytes, start, end, _ => {})
+}
+
 // The first weight comes after (stages + 2) * ratio bits, and then there's one every `ratio` bits.
 pub proof fn weights_come_on_time(bits: Bits, stages: Int, ratio: Int) {
   require stages >= 1, ratio >= 1

@@ -16,6 +16,14 @@ test "without noise, any load reads true to within a count" (grams: Load) {
   for reading in found { expect (reading - grams).abs() <= 153 }
 }
 
+// The other tests read the sensor through to_grams, which shares its scale.
+test "the density of ones is 1/4 for an empty deck, 3/4 at 80 tonnes, and from 1/8 to 7/8" {
+  (grams, eighths) = each((0, 2), (80_000_000, 6), (-50_000_000, 1), (200_000_000, 7))
+  var sensor = Sensor.new(1, noise_grams: 0)
+  ones = sensor.sample(grams, 1000).sum(byte => byte.count_ones())
+  expect (ones - 1000 * eighths).abs() <= 2
+}
+
 test "20 kg of noise leaves less than 1 kg at 20 readings a second" {
   var sensor = Sensor.new(each(1, 2))
   for reading in readings(edit sensor, 38_500_000, 50_000) {

@@ -1,4 +1,4 @@
-// Compares every kind of filter with the moving sums. vector_builds.sh runs it.
+// Compares every kind of filter with the moving sums. vector_builds.sh and plain_avx2.sh run it.
 
 import decimator { Decimator }
 import random

@@ -114,13 +114,6 @@ pub fn Decimator.push(edit self, bytes: [u8]) -> List<Weight> {
   }
 
   prove @filter.has_filtered(bits_of(bytes), weights, old @filter)
-  proof periods.early_weights_are_skipped(
-    (old self).stream(),
-    @stream(),
-    weights,
-    @stages(),
-    @ratio(),
-  )
   if @weights_to_skip > 0 {
     weights.remove_range(0, skip_early(edit @weights_to_skip, weights.size))
   }
@@ -134,6 +127,7 @@ fn Decimator.push_unaligned(edit self, bytes: [u8]) -> List<Weight> {
 
   var weights = List<Weight>(), at = 0
   while at < 8 * bytes.size {
+    // The list has the new readings of the bits so far.
     invariant 0 <= at <= 8 * bytes.size, @has_filtered(bits_of(bytes)[..at], weights, old self)
     decreases 8 * bytes.size - at
 
@@ -185,7 +179,7 @@ pub fn Decimator.push_bits(edit self, bytes: [u8], start: Int, end: Int, on_weig
 inline fn hand_over(weight: Weight, on_weight: fn(Weight)) { on_weight(weight) }
 
 // Takes in bits from `at` on, and returns where in `batch` their weights start and end. This is
-// apart from push_bits so that its claims put no limits on a caller's on_weight.
+// apart from push_bits, where a claim to end or not to allocate would limit a caller's on_weight.
 fn Decimator.next_batch(edit self, bytes: [u8], edit at: Int, end: Int) -> (Size, Size) {
   require 0 <= at < end <= 8 * bytes.size
 
@@ -233,13 +227,6 @@ fn Decimator.next_batch(edit self, bytes: [u8], edit at: Int, end: Int) -> (Size
   }
 
   proof @filter.held_bits_complete_nothing(@packer.held())
-  proof periods.early_weights_are_skipped(
-    (old self).stream(),
-    @stream(),
-    @batch[..count],
-    @stages(),
-    @ratio(),
-  )
   (skip_early(edit @weights_to_skip, count), count)
 }
 

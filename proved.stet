@@ -57,7 +57,6 @@ pub proof fn a_steady_load_reads_true(bits: Bits, stages: Int, ratio: Int, ones:
   claim (2 * weight - 1) * ratio <= 2 * ones * 1_048_575 < (2 * weight + 1) * ratio
 
   weight_lies_within(bits, stages, ratio, ones, ones, index)
-  prove 0 <= ones <= ratio by { prove ones == bits[0..ratio].count(bit => bit) }
   steady_sums_give_their_share(ones, stages, ratio, ratio.power(stages - 1))
 }
 
@@ -79,7 +78,6 @@ pub proof fn full_and_empty_are_never_confused(
 
   weight_lies_within(bits, stages, ratio, low, high, index)
   scale = ratio.power(stages - 1)
-  prove ratio.power(stages) == ratio * scale
   far_sums_keep_to_their_half(low * scale, high * scale, stages, ratio.power(stages))
 }
 
@@ -94,7 +92,6 @@ proof fn weight_lies_within(bits: Bits, stages: Int, ratio: Int, low: Int, high:
   claim weights(bits, stages, ratio)[index] <= weight_of(least, most, least, stages, gain)
 
   end = (index + stages + 2) * ratio
-  prove end <= bits.size
   prove weights(bits, stages, ratio)[index] == latest_weight(bits[..end], stages, ratio) by {
     unfold period_weights(bits, stages, ratio)
   }
@@ -102,12 +99,9 @@ proof fn weight_lies_within(bits: Bits, stages: Int, ratio: Int, low: Int, high:
   sum_lies_within(bits, stages, ratio, low, high, end)
   sum_lies_within(bits, stages, ratio, low, high, end - ratio)
   sum_lies_within(bits, stages, ratio, low, high, end - 2 * ratio)
-  prove ago(bits[..end], ratio) == bits[..end - ratio]
-  prove ago(bits[..end], 2 * ratio) == bits[..end - 2 * ratio]
   oldest = moving_sum(bits[..end - 2 * ratio], stages, ratio)
   middle = moving_sum(bits[..end - ratio], stages, ratio)
   newest = moving_sum(bits[..end], stages, ratio)
-  prove latest_weight(bits[..end], stages, ratio) == weight_of(oldest, middle, newest, stages, gain)
   taps_keep_order([most, least, most], [oldest, middle, newest], stages, gain)
   taps_keep_order([oldest, middle, newest], [least, most, least], stages, gain)
 }
@@ -121,13 +115,11 @@ proof fn sum_lies_within(bits: Bits, stages: Int, ratio: Int, low: Int, high: In
 
   if stages == 1 {
     first_sum_counts_ones(bits[..end], ratio, ratio)
-    prove bits[..end][end - ratio..] == bits[end - ratio..end]
   } else {
     scale = ratio.power(stages - 2)
     prove every count in 0..ratio {
       low * scale <= moving_sum(ago(bits[..end], count), stages - 1, ratio) <= high * scale
     } by {
-      prove ago(bits[..end], count) == bits[..end - count]
       sum_lies_within(bits, stages - 1, ratio, low, high, end - count)
     }
 
@@ -146,10 +138,7 @@ proof fn first_sum_counts_ones(bits: Bits, ratio: Int, size: Int) {
   claim range_list(0, size).sum(count => moving_sum(ago(bits, count), 0, ratio))
     == bits[bits.size - size..].count(bit => bit)
 
-  if size > 0 {
-    first_sum_counts_ones(bits, ratio, size - 1)
-    prove bits[bits.size - size..] == [bits[bits.size - size]] + bits[bits.size - size + 1..]
-  }
+  if size > 0 { first_sum_counts_ones(bits, ratio, size - 1) }
 }
 
 proof fn taps_keep_order(lower: [Int], higher: [Int], stages: Int, gain: Int) {

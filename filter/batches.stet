@@ -164,10 +164,6 @@ pub inline fn single_effect<n, block_count>(bytes: [Block; block_count]) -> Regi
   )
   var totals: [Lanes; 12] = [[0; 16]; 12]
   for stage in 0..n {
-    invariant every done in 0..stage {
-      has_single_columns(totals, bytes_of(bytes), narrow_shape + block_count, done)
-    }
-
     at = first_columns[stage]
     if stage < 3 {
       // Any effect on the first three stages fits in an i32, so one column takes all their digits.
@@ -218,8 +214,6 @@ inline fn Batch.column<n, block_count, shape, first, end>(self, stage: Int) -> L
     var sums: [Lanes; 4] = [[0; 16]; 4]
     proof goal.starts(n)
     for distance in reverse 0..n {
-      invariant goal.is_reached(sums, distance - 1, 0)
-
       for block in 0..block_count {
         invariant goal.is_reached(sums, distance, block)
 
@@ -239,8 +233,6 @@ inline fn Batch.column<n, block_count, shape, first, end>(self, stage: Int) -> L
           proof goal.skips(sums, distance, block)
         }
       }
-
-      proof goal.ends_a_distance(sums, distance)
     }
 
     spec lower_digits = total
@@ -268,16 +260,7 @@ inline fn pair_totals(lanes: Lanes) -> [u64; 8] {
   }
 
   for k in 0..8 {
-    invariant every done in 0..k {
-      totals[done] == u64.wrap(lanes[2 * done] +% lanes[2 * done + 1])
-    }
-
     pair = bytes.load_le64(8 * k)
-    prove pair == u32.wrap(lanes[2 * k]) + (1 << 32) * u32.wrap(lanes[2 * k + 1]) by {
-      prove bytes.load_le32(4 * (2 * k)) == u32.wrap(lanes[2 * k])
-      prove bytes.load_le32(4 * (2 * k + 1)) == u32.wrap(lanes[2 * k + 1])
-    }
-
     totals[k] = u64.wrap(Int.wrap(pair +% (pair <<% 32)) >> 32)
   }
 
@@ -288,6 +271,7 @@ inline fn pair_totals(lanes: Lanes) -> [u64; 8] {
 // between stages, and digit.
 type SpreadDigits = [[[[Block; max_digits]; max_stages]; max_blocks]; shape_count]
 
+// The proofs know the table by this type, and the build checks each entry against it.
 type CheckedDigits = SpreadDigits
   where every shape in 0..shape_count {
     every block in 0..shapes[shape].block_count {
@@ -325,10 +309,10 @@ fn make_spread_digits() -> SpreadDigits {
   digits
 }
 
-// How many of those digits have to be multiplied, since the rest are all zeros. The first block's
-// count for a stage covers every block, and every distance up to that stage.
+// How many of those digits have to be multiplied, since the rest are all zeros.
 type DigitCounts = [[[Int; max_stages]; max_blocks]; shape_count]
 
+// The first block's count for a stage also covers every block, and every distance up to that stage.
 type CheckedCounts = DigitCounts
   where every shape in 0..shape_count {
     every block in 0..max_blocks {

@@ -33,8 +33,6 @@ pub inline fn rewound_effects<n>(bytes: Block) -> [SignedBlock; n] {
   for k in 0..64 { effects[0][k] = i8(bytes[k].count_ones()) }
   prove is_rewound(effects[0], bytes, 0) by { ones_are_counted(effects[0], bytes) }
   for stage in 1..n {
-    invariant every done in 0..stage { is_rewound(effects[done], bytes, done) }
-
     for k in 0..64 {
       invariant every done in 0..k { effects[stage][done] == rewound(bytes[done], stage) }
 
@@ -79,17 +77,11 @@ pub inline fn add_neighbors<rounds, size>(edit columns: [Lanes; size], used: Int
 
     for row in 0..size / 2 {
       invariant are_grouped(columns, before, round, 0, min(16 * row, used * (16 >> round)))
-      invariant are_grouped(columns, before, round - 1, 32 * row, used * (16 >> (round - 1)))
 
       if row << round < used {
         columns[row] = pair_sums(columns[2 * row], columns[2 * row + 1])
       }
     }
-  }
-
-  prove every column in 0..used { columns[0][column] == total(before[column], 64, 0) } by {
-    prove lane_at(columns, column) == i32.wrap(group(before, 4, column))
-    four_rounds_make_a_total(before, column)
   }
 }
 

@@ -64,7 +64,6 @@ pub inline fn Combs.weigh<n>(edit self, integrators: Integrators, settings: Sett
     exact.combs_give_the_moving_sum(bits, n, ratio)
     exact.a_sum_is_at_most_the_gain(bits, n, ratio)
     exact.ago_adds_up(bits, ratio, ratio)
-    prove sum == moving_sum(bits, n, ratio)
     correction.the_correction_is_the_models(
       [@recent_sums[0], @recent_sums[1], sum],
       n,

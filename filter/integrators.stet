@@ -46,11 +46,7 @@ pub inline fn Integrators.add_bits<n>(edit self, bytes: [u8], start: Int, end: I
   claim @have_taken(bits_of(bytes)[start..end], n, old self)
 
   if end - start < min_bits_for_tables {
-    for at in start..end {
-      invariant @have_taken(bits_of(bytes)[start..at], n, old self)
-
-      @add_bit<n>((bytes[at / 8] >> (7 - at % 8)) & 1)
-    }
+    for at in start..end { @add_bit<n>((bytes[at / 8] >> (7 - at % 8)) & 1) }
   } else if end - start < min_bits_for_vectors {
     @add_words<n>(bytes, start, end)
   } else {
@@ -64,7 +60,6 @@ inline fn Integrators.add_bit<n>(edit self, bit: u8) {
   claim @have_taken([bit == 1], n, old self)
 
   step<n>(edit @registers, u64(bit))
-  proof registers.a_step_takes_a_bit(old @registers, @registers, n, @bits, bit == 1)
   @bits = proof_only(@bits + [bit == 1])
 }
 
@@ -75,7 +70,6 @@ simd fn Integrators.add_many_bits<n>(edit self, bytes: [u8], start: Int, end: In
 
   first_byte = (start + 7) / 8
   @add_part_byte<n>(bytes[start / 8], 8 * first_byte - start)
-  proof the_end_of_a_byte(bytes, start)
   spec var done = first_byte
   for at in first_byte..end / 8 by runs.max_size {
     invariant done == min(at, end / 8), @have_taken(bits_of(bytes)[start..8 * done], n, old self)
@@ -83,10 +77,8 @@ simd fn Integrators.add_many_bits<n>(edit self, bytes: [u8], start: Int, end: In
     @add_run<n>(bytes[at..min(at + runs.max_size, end / 8)])
     spec done = min(at + runs.max_size, end / 8)
     proof spreads.bits_of_slice(bytes, at, done)
-    prove @have_taken(bits_of(bytes)[start..8 * done], n, old self)
   }
 
-  prove @have_taken(bits_of(bytes)[start..end / 8 * 8], n, old self)
   if end % 8 > 0 {
     @add_part_byte<n>(bytes[end / 8] >> (8 - end % 8), end % 8)
     proof the_start_of_a_byte(bytes, end)
@@ -99,10 +91,7 @@ inline fn Integrators.add_part_byte<n>(edit self, byte: u8, count: Int) {
 
   claim @have_taken(low_bits(byte, count), n, old self)
 
-  if count > 0 {
-    proof masking_keeps_low_bits(byte, count)
-    @add_word<n>(u64(byte) & ((1 << count) - 1), count)
-  }
+  if count > 0 { @add_word<n>(u64(byte) & ((1 << count) - 1), count) }
 }
 
 // Takes in a run of whole bytes with vectors, so call it from a `simd fn`.
@@ -141,7 +130,6 @@ inline fn Integrators.add_words<n>(edit self, bytes: [u8], start: Int, end: Int)
 
   var at = start
   while at < end {
-    invariant start <= at <= end, @have_taken(bits_of(bytes)[start..at], n, old self)
     decreases end - at
 
     skipped = at % 8
@@ -220,8 +208,6 @@ fn make_byte_effects() -> ByteEffects {
     }
 
     for place in 0..8 {
-      invariant every done in 0..place { is_entry(low[done][byte], high[done][byte], byte, done) }
-
       packed = byte_effect(u8(byte), place)
       low[place][byte] = packed.low
       high[place][byte] = packed.high

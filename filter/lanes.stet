@@ -43,8 +43,6 @@ pub fn Saved.new() -> Saved {
     every ratio in 1..257 {
       result.is_right<u32>([], n, ratio) and result.is_right<u64>([], n, ratio)
     }
-  } by {
-    exact.no_bits_give_nothing(n, ratio)
   }
 
   Saved { registers: [0; max_stages], delays: [0; max_stages], recent_sums: [0; 2] }
@@ -109,9 +107,6 @@ pub inline fn Cascade.integrate(
     invariant stage == n or are_added(next, steps, count, stage, 0)
     invariant stage == 0 or are_integrated(after, steps, count, stage - 1, 1)
     invariant every done in 0..stage { are_integrated(before[done], steps, count, done, 0) }
-    invariant every other in 0..n {
-      is_all(@registers[other], effect(steps.through(if other < stage { count } else { 0 }), other))
-    }
 
     // Asking a stage ahead gives the processor work to do while it waits for each running sum.
     var added = copy next
@@ -177,12 +172,6 @@ pub inline fn Cascade.comb(
   var sums = copy integrated
   for stage in 0..n {
     invariant are_combed(sums, periods, count, n, stage, 1)
-    invariant every other in 0..n {
-      is_all(
-        @delays[other],
-        combed(periods.through(if other < stage { count } else { 0 }), n, other, periods.size),
-      )
-    }
 
     spec inputs = sums
     previous = delayed(sums, count, edit @delays[stage])

@@ -84,7 +84,6 @@ pub inline fn Filter.push(edit self, bytes: [u8]) -> List<Weight> {
     @cascade.period_size,
     @cascade.settings.ratio,
   )
-  proof @waiting_completes_nothing()
   beyond_sum = @waiting_size + bytes.size - @cascade.bytes_until_sum
   var weights = List<Weight>()
   if beyond_sum >= 0 { weights.grow_by(beyond_sum / @cascade.period_size + 1, 0) }
@@ -113,9 +112,7 @@ pub inline fn Filter.run(edit self, bytes: [u8], edit weights: [Weight]) -> Size
   blocks.prefetch_ahead(bytes, 64)
   @waiting[@waiting_size..@waiting_size + bytes.size].copy_from(bytes)
   proof spreads.bits_join(@waiting[..@waiting_size], bytes)
-  prove @waiting[..@waiting_size + bytes.size] == @waiting[..@waiting_size] + bytes
   @waiting_size += bytes.size
-  prove @bits() == (old self).bits() + bits_of(bytes)
   proof @waiting_completes_nothing()
   0
 }
@@ -125,13 +122,6 @@ proof fn Filter.waiting_completes_nothing(self) {
   spec settings = @cascade.settings
   claim completes(taken, @bits(), [], settings.stages, settings.ratio)
   claim @bits().size % settings.ratio == taken.size % settings.ratio + 8 * @waiting_size
-
-  periods.more_bits_arrive(
-    taken,
-    bits_of(@waiting[..@waiting_size]),
-    settings.stages,
-    settings.ratio,
-  )
 }
 
 inline fn Cascade.run(edit self, bytes: [u8], edit weights: [Weight]) -> Size {
@@ -161,13 +151,14 @@ simd fn Cascade.run_stages<n>(edit self, bytes: [u8], edit weights: [Weight]) ->
     invariant bytes.size - at < @bytes_until_sum + (weights.size - count) * @period_size
     invariant at <= bytes.size,
       @integrators.bits == old @integrators.bits + bits_of(bytes)[..8 * at]
+
+    // The cascade's own claims hold between runs too.
     invariant @combs.keep_up_with(@integrators, @settings)
     invariant 8 * @bytes_until_sum == ratio - @integrators.bits.size % ratio
     invariant completes(old @integrators.bits, @integrators.bits, weights[..count], n, ratio)
     decreases bytes.size - at
 
     size = min(min(@bytes_until_sum, bytes.size - at), runs.max_size)
-    proof spreads.bits_of_slice(bytes, at, at + size)
     proof periods.more_bits_arrive(@integrators.bits, bits_of(bytes[at..at + size]), n, ratio)
     @integrators.add_run<n>(bytes[at..at + size])
     at += size

@@ -104,12 +104,9 @@ pub inline fn Filter.run(edit self, bytes: [u8], edit weights: [Weight]) -> Size
   if @waiting_size > 0 {
     at = min(period_size - @waiting_size, bytes.size)
     @waiting[@waiting_size..@waiting_size + at].copy_from(bytes[..at])
-    prove @waiting[..@waiting_size + at] == (old @waiting)[..@waiting_size] + bytes[..at]
     proof spreads.bits_join((old @waiting)[..@waiting_size], bytes[..at])
     if @waiting_size + at < period_size {
       @waiting_size += at
-      prove @bits() == (old self).bits() + bits_of(bytes)
-      proof @waiting_completes_nothing()
       return 0
     }
 
@@ -118,22 +115,12 @@ pub inline fn Filter.run(edit self, bytes: [u8], edit weights: [Weight]) -> Size
 
   spec settings = @cascade.settings
   prove @cascade.integrators.bits == (old self).bits() + bits_of(bytes[..at])
-  prove completes(
-    (old self).bits(),
-    @cascade.integrators.bits,
-    weights[..count],
-    settings.stages,
-    settings.ratio,
-  )
   if bytes.size - at >= period_size {
     more = @cascade.run(bytes[at..], edit weights[count..])
     proof spreads.bits_join(bytes[..at], bytes[at..][..more * period_size])
-    prove bytes[..at] + bytes[at..][..more * period_size] == bytes[..at + more * period_size]
-    prove weights[..count] + weights[count..][..more] == weights[..count + more]
     (at, count) = (at + more * period_size, count + more)
   }
 
-  prove @cascade.integrators.bits == (old self).bits() + bits_of(bytes[..at])
   prove completes(
     (old self).bits(),
     @cascade.integrators.bits,
@@ -145,7 +132,6 @@ pub inline fn Filter.run(edit self, bytes: [u8], edit weights: [Weight]) -> Size
   if @waiting_size > 0 { @waiting[..@waiting_size].copy_from(bytes[at..]) }
   proof spreads.bits_join(bytes[..at], bytes[at..])
   prove @waiting[..@waiting_size] == bytes[at..], bytes[..at] + bytes[at..] == bytes
-  proof @waiting_completes_nothing()
   count
 }
 
@@ -153,13 +139,6 @@ proof fn Filter.waiting_completes_nothing(self) {
   spec taken = @cascade.integrators.bits
   spec settings = @cascade.settings
   claim completes(taken, @bits(), [], settings.stages, settings.ratio)
-
-  periods.more_bits_arrive(
-    taken,
-    bits_of(@waiting[..@waiting_size]),
-    settings.stages,
-    settings.ratio,
-  )
 }
 
 // Takes in as many whole periods as there are, and returns how many that is.
@@ -208,7 +187,6 @@ simd fn Cascade.run_periods<n, block_count>(
   loop {
     invariant at == (count + 1) * size, at <= bytes.size
     invariant holds(next, n, bits_of(bytes[at - size..at]))
-    invariant @integrators.bits == old @integrators.bits + bits_of(bytes[..at - size])
     invariant @combs.keep_up_with(@integrators, @settings),
       @integrators.bits.size % @settings.ratio == 0
     invariant count <= weights.size,
@@ -260,7 +238,6 @@ proof fn padding_has_no_effect(padded: [u8], bytes: [u8]) {
   claim every stage in 0..6 {
     exact.effect(bits_of(padded), stage) == exact.effect(bits_of(bytes), stage)
   } by {
-    prove bits_of(padded) == spreads.zeros(8 * padding) + bits_of(bytes)
     spreads.leading_zeros_have_no_effect(8 * padding, bits_of(bytes), stage)
   }
 }

@@ -20,7 +20,7 @@ pub fn Packer.new() -> Packer { Packer { bits: 0, count: 0 } }
 // Takes in at least one bit from `at` on, and passes on_bytes the bytes that it completes, which
 // may be none. It stops at `end`, or after `limit` bytes.
 //
-// The claims are on its three helpers, since one here would hide the bytes from on_bytes' proofs.
+// The claims are on its three helpers, since a claim can't say what on_bytes is given.
 pub inline fn Packer.pack(
   edit self,
   bytes: [u8],
@@ -70,7 +70,6 @@ inline fn aligned_bytes(bytes: [u8], edit at: Int, size: Int) -> [u8] {
   claim at == old at + 8 * size, result.size == size, bits_of(result) == bits_of(bytes)[old at..at]
 
   first = at / 8
-  proof spreads.bits_of_slice(bytes, first, first + size)
   at += 8 * size
   bytes[first..first + size]
 }
@@ -84,10 +83,6 @@ inline fn shift_bytes(bytes: [u8], edit at: Int, edit shifted: [u8]) {
   (first, shift) = (at / 8, at % 8)
   for k in 0..shifted.size {
     shifted[k] = (bytes[first + k] <<% shift) | (bytes[first + k + 1] >> (8 - shift))
-  }
-
-  prove every bit in 0..8 * shifted.size { bits_of(shifted)[bit] == bits_of(bytes)[at + bit] } by {
-    shifting_keeps_the_bits(bytes[first + bit / 8], bytes[first + bit / 8 + 1], shift, bit % 8)
   }
 
   at += 8 * shifted.size
@@ -113,10 +108,4 @@ proof fn joining_keeps_the_bits(held: u8, next: u8, size: Int, byte: u8) {
   require 1 <= size <= 8, byte == u8.wrap(u64(u64(held) << size) | (u64(next) >> (8 - size)))
   claim every place in 0..8 - size { is_set(byte, place) == is_set(held, place + size) }
   claim every place in 8 - size..8 { is_set(byte, place) == is_set(next, place + size - 8) }
-}
-
-proof fn shifting_keeps_the_bits(first: u8, second: u8, shift: Int, place: Int) {
-  require 1 <= shift < 8, 0 <= place < 8
-  claim is_set((first <<% shift) | (second >> (8 - shift)), place)
-    == is_set(if shift + place < 8 { first } else { second }, (shift + place) % 8)
 }

@@ -45,12 +45,9 @@ pub inline fn effect<n>(bytes: [u8]) -> Registers {
     blocks.prefetch_ahead(bytes, bytes.size - 64 * blocks_after)
     effects = columns.rewound_effects<n>(block)
     for stage in 0..n {
-      invariant are_summed(sums, bytes, blocks_after, [stage, 0, 0])
-
       for distance in 0..n {
-        invariant are_summed(sums, bytes, blocks_after, [stage, distance, 0])
-
         for digit in 0..max_digits {
+          // The sums have every product that comes before this one.
           invariant are_summed(sums, bytes, blocks_after, [stage, distance, digit])
 
           spec before = sums
@@ -109,6 +106,7 @@ pub inline fn effect<n>(bytes: [u8]) -> Registers {
 // byte's own, by the distance between stages, and by digit.
 type SpreadDigits = [[[Block; max_digits]; max_stages]; max_blocks]
 
+// The proofs know the table by this type, and the build checks each entry against it.
 type CheckedDigits = SpreadDigits
   where every blocks_after in 0..max_blocks {
     every distance in 0..max_stages {

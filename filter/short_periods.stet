@@ -10,7 +10,7 @@ import ./batches
 import ./blocks { Block }
 import ./correction { Weight, corrected_weight }
 import ./lanes { Cascade, Register, Saved, Steps, are_combed, are_oldest }
-import ./model { Bits, ago, bits_of, latest_weight, moving_sum }
+import ./model { Bits, ago, bits_of, latest_weight }
 import ./output
 import ./proofs/digits { byte_at }
 import ./proofs/exact
@@ -150,6 +150,8 @@ simd fn Filter.run_narrow<n>(edit self, bytes: [u8], edit weights: [Weight]) -> 
   loop {
     invariant done % 16 == 0, done < count
     invariant at == 8 * done - old @waiting_size, chunk.has_block(first, 8 * done)
+
+    // The cascade and the weights are right for the periods that are done.
     invariant chunk.is_filtered(cascade, weights, done)
     decreases count - done
 
@@ -169,7 +171,6 @@ simd fn Filter.run_narrow<n>(edit self, bytes: [u8], edit weights: [Weight]) -> 
   }
 
   @taken = proof_only(chunk.through(count))
-  proof chunk.has_whole_periods(count)
   cascade.save(edit @saved, @taken, proof_only(chunk.ratio))
   proof chunk.ends(old self, self, bytes, weights[..count])
   count
@@ -193,7 +194,6 @@ inline fn run_narrow_batch<n>(
 
   spec each_period = chunk.steps(8 * done, 8)
   batch = batches.narrow<n>(bytes)
-  proof registers.byte_spreads_are_right(8)
   proof chunk.has_its_steps(batch.bytes, 8 * done, 8, count)
   proof chunk.has_its_periods(done, count)
   integrated = cascade.integrate(
@@ -258,7 +258,6 @@ simd fn Filter.run_wide<n, scale>(edit self, bytes: [u8], edit weights: [Weight]
     run_batch<n, 1, 2>(edit cascade, batch, count - done, edit weights, done, proof_only(chunk))
   }
 
-  prove chunk.is_filtered(cascade, weights, count)
   @taken = proof_only(chunk.through(count))
   proof chunk.has_whole_periods(count)
   cascade.save(edit @saved, @taken, proof_only(chunk.ratio))
@@ -289,7 +288,6 @@ inline fn run_batch<n, scale, steps>(
   spec each_period = chunk.steps(size * done, size)
   batch = batches.wide<n, scale>(bytes)
   spread = byte_spreads[8 << scale]
-  proof registers.byte_spreads_are_right(8 << scale)
   proof chunk.has_its_steps(batch.bytes, size * done, 8 << scale, count * steps)
   proof chunk.has_its_periods(done, count)
   prove every k in 0..count + 1 { each_period.through(k) == each_step.through(k * steps) }

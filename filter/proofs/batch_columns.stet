@@ -149,10 +149,6 @@ spec fn Goal.is_reached(self, sums: [Lanes; 4], distance: Int, block: Int) -> Bo
 
 proof fn no_digits_make_a_column(bytes: [u8], shape: Int, stage: Int, first: Int) {
   claim is_column([0; 16], bytes, shape, stage, first, first)
-
-  prove every step in 0..steps_in(shape) { columns.total([0; 16], width_of(shape), step) == 0 } by {
-    columns.zeros_have_no_total(width_of(shape), step)
-  }
 }
 
 proof fn Goal.starts(self, n: Int) {
@@ -163,7 +159,6 @@ proof fn Goal.starts(self, n: Int) {
     columns.total([0; 16], width_of(@shape), step) == 0
       and from_distance(run_of(@bytes, @shape, step), @stage, @digit, n) == 0
   } by {
-    columns.zeros_have_no_total(width_of(@shape), step)
     far_distances_add_nothing(run_of(@bytes, @shape, step), @stage, @digit, n)
   }
 }
@@ -173,10 +168,7 @@ proof fn far_distances_add_nothing(run: [u8], stage: Int, digit: Int, distance: 
   decreases max_stages - distance
   claim from_distance(run, stage, digit, distance) == 0
 
-  if distance < max_stages {
-    far_distances_add_nothing(run, stage, digit, distance + 1)
-    limits.high_products_are_zero(run, run.size, stage, distance, digit)
-  }
+  if distance < max_stages { far_distances_add_nothing(run, stage, digit, distance + 1) }
 }
 
 proof fn the_digits_are_right(shape: Int, block: Int, distance: Int, digit: Int, k: Int) {
@@ -186,7 +178,7 @@ proof fn the_digits_are_right(shape: Int, block: Int, distance: Int, digit: Int,
   spec left = (blocks_in(shape) - block) * width_of(shape) - k % width_of(shape)
   claim spread_digits[shape][block][distance][digit][k] == spread_digit(distance, left, digit)
 
-  prove left == bytes_left(shape, block, k) and 0 <= left <= 128 by { cases shape }
+  prove left == bytes_left(shape, block, k) and 0 <= left <= 128
   limits.the_table_gives_the_digit(distance, left, digit)
 }
 
@@ -225,10 +217,7 @@ proof fn Goal.multiplies(
       width,
       step,
     )
-    cases chosen
   }
-
-  prove (block + 1) * width == block * width + width
 }
 
 spec fn Goal.factors(self, distance: Int, block: Int, step: Int) -> Factors {
@@ -273,8 +262,6 @@ proof fn Goal.skips(self, sums: [Lanes; 4], distance: Int, block: Int) {
   prove every step in 0..steps_in(@shape) { @factors(distance, block, step).sum(width) == 0 } by {
     @skipped_products_are_zero(distance, block, step)
   }
-
-  prove (block + 1) * width == block * width + width
 }
 
 proof fn Goal.skipped_products_are_zero(self, distance: Int, block: Int, step: Int) {
@@ -285,27 +272,13 @@ proof fn Goal.skipped_products_are_zero(self, distance: Int, block: Int, step: I
   width = width_of(@shape)
   run = run_of(@bytes, @shape, step)
   top = (blocks_in(@shape) - block) * width
-  prove top == run.size - block * width by { cases @shape }
   if distance <= @stage {
-    prove spread_digits[@shape][block][distance][@digit] == [0; 64]
     prove every size in top - width + 1..top + 1 { spread_digit(distance, size, @digit) == 0 } by {
       the_digits_are_right(@shape, block, distance, @digit, top - size)
-      prove (top - size) % width == top - size
     }
   }
 
   limits.products_are_zero(run, block * width + width, @stage, distance, @digit, block * width)
-}
-
-proof fn Goal.ends_a_distance(self, sums: [Lanes; 4], distance: Int) {
-  require @is_valid(), 0 <= distance < max_stages, @is_reached(sums, distance, blocks_in(@shape))
-  claim @is_reached(sums, distance - 1, 0)
-
-  prove every step in 0..steps_in(@shape) {
-    run_of(@bytes, @shape, step).size == blocks_in(@shape) * width_of(@shape)
-  } by {
-    cases @shape
-  }
 }
 
 proof fn Goal.joins_its_column(self, before: Lanes, after: Lanes, sums: [Lanes; 4], first: Int) {
@@ -383,7 +356,6 @@ proof fn Goal.is_all_zeros(self, lanes: Lanes, first: Int) {
       prove blocks_in(@shape) < 4
         or @factors(distance, 2, step).sum(width_of(@shape)) == 0
           and @factors(distance, 3, step).sum(width_of(@shape)) == 0
-      cases @shape
     }
   }
 }

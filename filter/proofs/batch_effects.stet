@@ -30,14 +30,6 @@ proof fn a_steps_columns(run: [u8], stage: Int) {
   limits.a_pair_fits(run, stage, 2)
   limits.a_pair_fits(run, stage, 4)
   a_high_digit_is_zero(run, stage, 6)
-  if stage <= 3 {
-    a_high_digit_is_zero(run, stage, 4)
-    a_high_digit_is_zero(run, stage, 5)
-  }
-
-  unfold column_total(run, stage, 0, 6) 7
-  unfold column_total(run, stage, 2, 6) 5
-  unfold column_total(run, stage, 4, 6) 3
 }
 
 proof fn a_high_digit_is_zero(run: [u8], stage: Int, digit: Int) {
@@ -51,8 +43,7 @@ proof fn a_high_digit_is_zero(run: [u8], stage: Int, digit: Int) {
     if distance <= stage {
       prove every size in 1..129 { spread_digit(distance, size, digit) == 0 } by {
         spreads.spreads_grow(distance, 8 * size, 1024)
-        prove spreads.spread(distance, 1024) < place_value(digit) by { cases distance }
-        cases digit
+        prove spreads.spread(distance, 1024) < place_value(digit)
       }
     }
 
@@ -72,7 +63,6 @@ proof fn wide_columns_fit(bytes: [u8], scale: Int, stage: Int) {
       effect == low + (1 << 16) * high and fits(low) and fits(high)
     }
   } by {
-    prove run_of(bytes, scale, step) == step_of(bytes, 8 << scale, step) by { cases scale }
     a_steps_columns(step_of(bytes, 8 << scale, step), stage)
     a_wide_effect_is_small(step_of(bytes, 8 << scale, step), scale, stage)
   }
@@ -88,7 +78,6 @@ proof fn a_wide_effect_is_small(run: [u8], scale: Int, stage: Int) {
   spreads.spreads_are_binomials(64)
   spreads.spreads_are_binomials(128)
   spreads.spreads_are_binomials(256)
-  cases scale, stage
 }
 
 proof fn narrow_columns_are_effects(bytes: [u8], stage: Int) {
@@ -135,17 +124,14 @@ proof fn columns_make_a_single_effect(
     at = first_columns[stage]
     a_steps_columns(bytes, stage)
     prove has_single_columns(totals, bytes, shape, stage)
-    prove first_columns[stage + 1] <= first_columns[n] by { cases stage }
     if stage < 3 {
       spreads.ones_have_the_most_effect(bits_of(bytes), 1024, stage)
-      prove fits(exact.effect(bits_of(bytes), stage)) by { cases stage }
+      prove fits(exact.effect(bits_of(bytes), stage))
       prove packed[at] == column_total(bytes, stage, 0, 4)
     } else {
       prove packed[at] == column_total(bytes, stage, 0, 2)
       prove packed[at + 1] == column_total(bytes, stage, 2, 4)
       prove stage == 3 or packed[at + 2] == column_total(bytes, stage, 4, 6)
     }
-
-    cases stage
   }
 }

@@ -11,16 +11,12 @@ pub spec fn is_rewound(effects: SignedBlock, bytes: Block, stage: Int) -> Bool {
 proof fn ones_are_counted(effects: SignedBlock, bytes: Block) {
   require every k in 0..64 { effects[k] == bytes[k].count_ones() }
   claim is_rewound(effects, bytes, 0)
-
-  prove every byte: u8 { byte.count_ones() == rewound(byte, 0) }
 }
 
 proof fn six_bits_are_enough(byte: u8, stage: Int) {
   require 1 <= stage < 6
   claim rewound(byte, stage)
     == six_bit_effects[stage][Int(byte & 63)] - Int(stage == 1 and byte & 64 != 0)
-
-  cases stage
 }
 
 pub spec fn is_step_of_block(width: Int, step: Int) -> Bool {
@@ -47,14 +43,6 @@ spec fn lane_sum(lanes: Lanes, first: Int, end: Int) -> Int {
     lane_sum(lanes, first, end - 1) + (lanes.get(end - 1) else 0)
   }
 }
-
-pub proof fn zeros_have_no_total(width: Int, step: Int) {
-  claim total([0; 16], width, step) == 0
-
-  zeros_have_no_sum(first_lane(width, step), first_lane(width, step + 1))
-}
-
-proof fn zeros_have_no_sum(first: Int, end: Int) { claim lane_sum([0; 16], first, end) == 0 }
 
 pub proof fn narrow_totals(lanes: Lanes) {
   claim every step in 0..16 { total(lanes, 4, step) == lanes[step] }
@@ -87,7 +75,6 @@ pub proof fn adding_lanes_adds_totals(
     first_lane(width, step),
     first_lane(width, step + 1),
   )
-  cases factor
 }
 
 proof fn adding_lanes_adds_sums(
@@ -180,9 +167,6 @@ proof fn adding_products_adds_to_sums(
     prove every size in 4 * count - 4..4 * count {
       factors.sum(size + 1) == factors.sum(size) + Int(a[4 * first + size]) * b[4 * first + size]
     }
-
-    k = first + count - 1
-    prove after[k] == i32.wrap(before[k] + factors.sum(4 * count) - factors.sum(4 * count - 4))
   }
 }
 
@@ -201,14 +185,4 @@ spec fn group(columns: [Lanes], rounds: Int, at: Int) -> Int {
 
 spec fn are_grouped(columns: [Lanes], before: [Lanes], rounds: Int, first: Int, end: Int) -> Bool {
   every at in first..end { lane_at(columns, at) == i32.wrap(group(before, rounds, at)) }
-}
-
-proof fn four_rounds_make_a_total(columns: [Lanes], column: Int) {
-  require 0 <= column < columns.size
-  claim i32.wrap(group(columns, 4, column)) == total(columns[column], 64, 0)
-
-  prove group(columns, 4, column) == lane_sum(columns[column], 0, 16) by {
-    unfold group(columns, 4, column) 5
-    unfold lane_sum(columns[column], 0, 16) 17
-  }
 }

@@ -35,9 +35,5 @@ proof fn Filter.held_bits_complete_nothing(self, held: Bits) {
   require held.is_empty() or held.size < 8 and @has_whole_bytes()
   claim completes(@bits(), @bits() + held, [], @settings().stages, @settings().ratio)
 
-  if not held.is_empty() {
-    periods.periods_end_with_bytes(@bits().size, @settings().ratio)
-  }
-
   periods.more_bits_arrive(@bits(), held, @settings().stages, @settings().ratio)
 }

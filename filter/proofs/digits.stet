@@ -139,8 +139,6 @@ pub proof fn digits_make_the_effect(run: [u8], stage: Int) {
       + (1 << 48) * digit_total(run, stage, 6)
 
   bytes_add_up(run, run.size, stage)
-  prove run[0..run.size] == run
-  prove effect(bits_of(run[run.size..]), stage) == 0
 }
 
 proof fn bytes_add_up(run: [u8], end: Int, stage: Int) {
@@ -149,21 +147,21 @@ proof fn bytes_add_up(run: [u8], end: Int, stage: Int) {
   claim effect(bits_of(run), stage)
     == all_digits(run, end, stage) + effect(bits_of(run[end..]), stage)
 
-  if end == 0 {
-    prove run[0..] == run
-  } else {
+  if end > 0 {
     bytes_add_up(run, end - 1, stage)
     byte = run[end - 1]
-    prove run[end - 1..] == [byte] + run[end..]
     spreads.bits_join([byte], run[end..])
     spreads.effects_join(bits_of([byte]), bits_of(run[end..]), stage)
     rewinding_is_carrying(byte, 8 * (run.size - end), 8 * (run.size - (end - 1)), stage)
-    a_byte_adds_its_share(run, end, stage, 0)
-    a_byte_adds_its_share(run, end, stage, 1)
-    a_byte_adds_its_share(run, end, stage, 2)
-    a_byte_adds_its_share(run, end, stage, 3)
-    a_byte_adds_its_share(run, end, stage, 4)
-    a_byte_adds_its_share(run, end, stage, 5)
+
+    // The byte's digits make up its share at each distance.
+    prove every distance in 0..6 {
+      all_products(run, end, stage, distance)
+        == all_products(run, end - 1, stage, distance)
+          + share(byte, 8 * (run.size - (end - 1)), stage, distance)
+    } by {
+      a_byte_adds_its_share(run, end, stage, distance)
+    }
   }
 }
 
@@ -189,11 +187,6 @@ proof fn a_byte_adds_its_share(run: [u8], end: Int, stage: Int, distance: Int) {
       + (1 << 32) * spread_digit(distance, left, 4)
       + (1 << 40) * spread_digit(distance, left, 5)
       + (1 << 48) * spread_digit(distance, left, 6)
-  prove every digit in 0..7 {
-    products(run, end, stage, distance, digit)
-      == products(run, end - 1, stage, distance, digit)
-        + spread_digit(distance, left, digit) * rewound(run[end - 1], stage - distance)
-  }
 }
 
 // How many digits a spread over 512 bytes has.
@@ -207,7 +200,6 @@ pub proof fn spreads_are_short(distance: Int, byte_count: Int) {
 
   spreads.spreads_are_binomials(4096)
   spreads.spreads_grow(distance, 8 * byte_count, 4096)
-  cases distance
 }
 
 proof fn rewinding_is_carrying(byte: u8, count: Int, longer: Int, stage: Int) {
@@ -239,20 +231,10 @@ proof fn a_byte_more(m: Int) {
       + 120 * spread(2, m)
       + 330 * spread(1, m)
       + 792
-
-  spreads.spreads_are_binomials(m)
-  spreads.spreads_are_binomials(m + 8)
 }
 
 proof fn effect_of_a_byte(byte: u8) {
   claim every stage in 0..6 { effect(bits_of([byte]), stage) == unwound(byte, stage) }
-
-  prove every stage in 0..6 { effect(bits_of([byte]), stage) == unwound(byte, stage) } by {
-    bits_add_up(bits_of([byte]), 0, stage)
-    prove bits_of([byte])[0..] == bits_of([byte])
-    prove every place in 0..8 { Int(bits_of([byte])[place]) == bit(byte, place) }
-    cases stage
-  }
 }
 
 spec fn unwound(byte: u8, stage: Int) -> Int {
@@ -262,22 +244,4 @@ spec fn unwound(byte: u8, stage: Int) -> Int {
     + 120 * rewound(byte, stage - 3)
     + 330 * rewound(byte, stage - 4)
     + 792 * rewound(byte, stage - 5)
-}
-
-proof fn bits_add_up(bits: [Bool], from: Int, stage: Int) {
-  require 0 <= from <= bits.size, 0 <= stage < 6
-  decreases bits.size - from
-  claim effect(bits[from..], stage) == range_list(from, bits.size)
-    .sum(at => if bits[at] { spread(stage, bits.size - at) } else { 0 })
-
-  if from < bits.size {
-    bits_add_up(bits, from + 1, stage)
-    prove bits[from..] == [bits[from]] + bits[from + 1..]
-    spreads.effects_join([bits[from]], bits[from + 1..], stage)
-    prove every earlier in 0..6 { effect([bits[from]], earlier) == Int(bits[from]) }
-    prove carried([bits[from]], bits.size - from - 1, stage)
-        == if bits[from] { spread(stage, bits.size - from) } else { 0 } by {
-      cases stage
-    }
-  }
 }

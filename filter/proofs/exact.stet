@@ -39,8 +39,6 @@ proof fn a_difference_undoes_an_integrator(bits: Bits, integrators: Int, combs: 
   if combs > 0 {
     a_difference_undoes_an_integrator(bits, integrators, combs - 1, ratio)
     a_difference_undoes_an_integrator(ago(bits, ratio), integrators, combs - 1, ratio)
-    ago_adds_up(bits, 1, ratio)
-    ago_adds_up(bits, ratio, 1)
   }
 }
 
@@ -54,11 +52,7 @@ proof fn a_comb_adds_up_its_window(bits: Bits, stages: Int, ratio: Int, size: In
     a_comb_adds_up_its_window(bits, stages, ratio, size - 1)
     before = ago(bits, size - 1)
     a_difference_undoes_an_integrator(before, stages, stages - 1, ratio)
-    ago_adds_up(bits, size - 1, 1)
     if stages > 1 { a_comb_adds_up_its_window(before, stages - 1, ratio, ratio) }
-    prove combed(before, stages - 1, stages - 1, ratio) == moving_sum(before, stages - 1, ratio)
-  } else {
-    prove ago(bits, 0) == bits
   }
 }
 
@@ -81,13 +75,6 @@ pub proof fn a_sum_is_at_most_the_gain(bits: Bits, stages: Int, ratio: Int) {
     } by {
       a_sum_is_at_most_the_gain(ago(bits, count), stages - 1, ratio)
     }
-
-    sum_bounds(
-      range_list(0, ratio),
-      count => moving_sum(ago(bits, count), stages - 1, ratio),
-      0,
-      most,
-    )
   }
 }
 
@@ -95,8 +82,4 @@ pub proof fn no_bits_give_nothing(stages: Int, ratio: Int) {
   require stages >= 1, ratio >= 1
   claim every combs in 0..stages + 1 { combed([], stages, combs, ratio) == 0 }
   claim moving_sum([], stages, ratio) == 0, ago([], ratio) == []
-
-  prove ago([], ratio) == []
-
-  combs_give_the_moving_sum([], stages, ratio)
 }

@@ -21,46 +21,16 @@ spec fn fits_in(word: u64, count: Int) -> Bool {
   count == 64 or word >> count == 0
 }
 
-proof fn masking_keeps_low_bits(byte: u8, count: Int) {
-  require 0 <= count < 8
-
-  spec masked = u64(byte) & u64((1 << count) - 1)
-  claim fits_in(masked, count), low_bits(masked, count) == low_bits(byte, count)
-
-  prove every place in 0..count { has_bit(masked, place) == has_bit(byte, place) }
-}
-
-proof fn the_end_of_a_byte(bytes: [u8], start: Int) {
-  require 0 <= start < 8 * bytes.size
-
-  spec end = 8 * ((start + 7) / 8)
-  claim low_bits(bytes[start / 8], end - start) == bits_of(bytes)[start..end]
-
-  prove every at in start..end {
-    has_bit(bytes[start / 8], end - 1 - at) == bits_of(bytes)[at]
-  }
-}
-
 proof fn the_start_of_a_byte(bytes: [u8], end: Int) {
   require 0 <= end < 8 * bytes.size, end % 8 > 0
 
   spec shifted = bytes[end / 8] >> (8 - end % 8)
   claim low_bits(shifted, end % 8) == bits_of(bytes)[end / 8 * 8..end]
-
-  prove every place in 0..end % 8 {
-    has_bit(shifted, end % 8 - 1 - place) == model.is_set(bytes[end / 8], place)
-  }
 }
 
 proof fn a_word_has_the_bits(bytes: [u8], at: Int) {
   require 0 <= at, at % 8 == 0, at + 64 <= 8 * bytes.size
   claim low_bits(bytes.load_be64(at / 8), 64) == bits_of(bytes)[at..at + 64]
-
-  word = bytes.load_be64(at / 8)
-  prove every k in 0..8 { byte_of(word, 7 - k) == bytes[at / 8 + k] } by { cases k }
-  prove every k in 0..64 { has_bit(word, 63 - k) == bits_of(bytes)[at + k] } by {
-    a_bit_is_in_its_byte(word, 63 - k)
-  }
 }
 
 proof fn a_window_has_the_bits(bytes: [u8], at: Int, count: Int, window: u64) {
@@ -123,7 +93,6 @@ proof fn fields_fit(bits: Bits) {
   claim 0 <= exact.effect(bits, 2) <= 45_760, 0 <= exact.effect(bits, 3) <= 766_480
   claim 0 <= exact.effect(bits, 4) <= 10_424_128, 0 <= exact.effect(bits, 5) <= 119_877_472
 
-  spreads.spreads_are_binomials(64)
   prove every stage in 0..6 {
     0 <= exact.effect(bits, stage) <= spreads.spread(stage + 1, 64)
   } by {
@@ -136,7 +105,6 @@ proof fn fields_pack(effect: Registers, bits: Bits) {
   claim Packed.of(effect).low == low_fields(bits), Packed.of(effect).high == high_fields(bits)
 
   fields_fit(bits)
-  prove every stage in 0..6 { effect[stage] == exact.effect(bits, stage) } by { cases stage }
 }
 
 proof fn a_byte_adds_to_the_fields(word: u64, place: Int) {
@@ -147,10 +115,6 @@ proof fn a_byte_adds_to_the_fields(word: u64, place: Int) {
   spec after = low_bits(word, 8 * place + 8)
   claim u64.wrap(low_fields(before) + byte_effects.low[place][byte]) == low_fields(after)
   claim u64.wrap(high_fields(before) + byte_effects.high[place][byte]) == high_fields(after)
-
-  prove every k in 0..8 { after[k] == bits_of([byte])[k] } by {
-    a_bit_is_in_its_byte(word, 8 * place + 7 - k)
-  }
 
   prove after == bits_of([byte]) + before
   prove every stage in 0..6 {
@@ -172,13 +136,10 @@ proof fn fields_unpack(packed: Packed, word: u64, count: Int, n: Int) {
   claim holds(packed.unpack(), n, low_bits(word, count))
 
   bits = low_bits(word, 64)
-  prove every place in count..64 { not has_bit(word, place) }
-  prove bits == zeros(64 - count) + low_bits(word, count)
   fields_fit(bits)
   prove every stage in 0..min(n, max_stages) {
     packed.unpack()[stage] == exact.effect(low_bits(word, count), stage)
   } by {
     spreads.leading_zeros_have_no_effect(64 - count, low_bits(word, count), stage)
-    prove packed.unpack()[stage] == exact.effect(bits, stage) by { cases stage }
   }
 }

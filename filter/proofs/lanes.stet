@@ -28,9 +28,6 @@ pub proof fn Steps.follow_on(self, count: Int, k: Int) {
   claim 0 <= @start + k * @size, @start + k * @size + @size <= @stream.size
   claim @step(k) == @stream[@start + k * @size..@start + k * @size + @size]
   claim @through(k + 1) == @through(k) + @step(k), ago(@through(k + 1), @size) == @through(k)
-
-  prove @through(k) == @stream[..@start + k * @size]
-  prove @through(k + 1) == @stream[..@start + k * @size + @size]
 }
 
 // Returns as much of a number as fits in a register.
@@ -129,18 +126,7 @@ proof fn an_earlier_stage_is_added<R: Register>(
   require every k in 0..row.size { row[k] == old_row[k].plus(before[k].times(R.from(factor))) }
   claim every k in 0..min(count, row.size) {
     row[k] == wrapped<R>(added_by(steps, k, stage, earlier + 1))
-  } by {
-    wrapping_keeps_products<R>(
-      added_by(steps, k, stage, earlier),
-      effect(steps.through(k), earlier),
-      factor,
-    )
   }
-}
-
-proof fn wrapping_keeps_products<R: Register>(sum: Int, number: Int, factor: u64) {
-  claim wrapped<R>(sum).plus(wrapped<R>(number).times(R.from(factor)))
-    == wrapped<R>(sum + factor * number)
 }
 
 proof fn a_step_adds_the_difference(steps: Steps, count: Int, k: Int, stage: Int) {
@@ -151,7 +137,6 @@ proof fn a_step_adds_the_difference(steps: Steps, count: Int, k: Int, stage: Int
   steps.follow_on(count, k)
   spreads.effects_join(steps.through(k), steps.step(k), stage)
   unfold added_by(steps, k, stage, stage) 6
-  cases stage
 }
 
 spec fn are_running_sums<R: Register>(sums: [R], row: [R]) -> Bool {
@@ -206,21 +191,9 @@ proof fn running_sums_telescope<R: Register>(
   claim wrapped<R>(end).minus(added[k]) == wrapped<R>(effect(steps.through(k), stage))
 
   a_step_adds_the_difference(steps, count, k, stage)
-  middle = effect(steps.through(k), stage)
   if k > 0 {
     running_sums_telescope(sums, added, steps, count, stage, k - 1)
   }
-
-  wrapping_keeps_differences<R>(end, middle)
-  wrapping_keeps_differences<R>(end, start)
-  wrapping_keeps_differences<R>(end - start, middle - start)
-}
-
-proof fn wrapping_keeps_differences<R: Register>(a: Int, b: Int) {
-  claim wrapped<R>(a).minus(wrapped<R>(b)) == wrapped<R>(a - b)
-  claim wrapped<R>(a).minus(wrapped<R>(a - b)) == wrapped<R>(b)
-  claim wrapped<R>(b).plus(wrapped<R>(a - b)) == wrapped<R>(a)
-  claim wrapped<R>(a - b).plus(wrapped<R>(b)) == wrapped<R>(a)
 }
 
 proof fn a_comb_takes_differences<R: Register>(
@@ -238,12 +211,6 @@ proof fn a_comb_takes_differences<R: Register>(
   require every k in 0..outputs.size { outputs[k] == inputs[k].minus(previous[k]) }
   claim every k in 0..min(count, outputs.size) {
     outputs[k] == wrapped<R>(combed(steps.through(k + 1), n, combs + 1, steps.size))
-  } by {
-    steps.follow_on(count, k)
-    wrapping_keeps_differences<R>(
-      combed(steps.through(k + 1), n, combs, steps.size),
-      combed(steps.through(k), n, combs, steps.size),
-    )
   }
 }
 

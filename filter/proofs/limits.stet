@@ -2,8 +2,7 @@
 
 import ../registers { byte_spreads }
 import ./digits {
-  digit_total, highest_rewound, lowest_rewound, most_digits, pair_total, place_value, products,
-  spread_digit,
+  digit_total, highest_rewound, lowest_rewound, most_digits, pair_total, products, spread_digit,
 }
 import ./spreads { spread }
 
@@ -19,10 +18,7 @@ pub proof fn a_pair_fits(run: [u8], stage: Int, digit: Int) {
     products_are_limited(run, run.size, stage, distance, digit + 1)
     totals_grow(distance, run.size, 512, digit)
     totals_grow(distance, run.size, 512, digit + 1)
-    cases stage - distance
   }
-
-  cases stage, digit
 }
 
 spec fn is_within_totals(run: [u8], stage: Int, distance: Int, digit: Int) -> Bool {
@@ -67,8 +63,6 @@ fn add_up_digits(distance: Int, digit: Int) -> Int {
 
   var total = 0
   for done in 0..512 {
-    invariant total == total_up_to(distance, done, digit), total <= 255 * done
-
     proof the_table_gives_the_digit(distance, done + 1, digit)
     total += u8.wrap(byte_spreads[done + 1][distance] >> (8 * digit))
   }

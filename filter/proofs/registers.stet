@@ -31,24 +31,6 @@ spec fn advanced(before: Registers, spread: Registers, effect: Registers, stage:
 
 spec fn register_at(registers: Registers, stage: Int) -> u64 { registers.get(stage) else 0 }
 
-pub proof fn a_step_takes_a_bit(
-  before: Registers,
-  after: Registers,
-  n: Int,
-  bits: Bits,
-  bit: Bool,
-) {
-  require is_step(before, after, n, u64(Int(bit)))
-  claim if holds(before, n, bits) { holds(after, n, bits + [bit]) }
-
-  prove (bits + [bit])[..bits.size] == bits
-  prove if holds(before, n, bits) {
-    every stage in 0..min(n, max_stages) {
-      after[stage] == u64.wrap(exact.effect(bits + [bit], stage))
-    }
-  }
-}
-
 pub proof fn advancing_takes_bits(
   before: Registers,
   after: Registers,
@@ -89,20 +71,12 @@ proof fn wrapping_keeps_carries(
   prove every distance in 1..max_stages {
     register_at(before, stage - distance) *% spread[distance]
       == u64.wrap(spreads.spread(distance, more.size) * exact.effect(bits, stage - distance))
-  } by {
-    wrapping_keeps_products(exact.effect(bits, stage - distance), spread[distance])
   }
-}
-
-proof fn wrapping_keeps_products(number: Int, factor: u64) {
-  claim u64.wrap(number) *% factor == u64.wrap(factor * number)
 }
 
 pub proof fn bit_spreads_are_right(count: Int) {
   require 0 <= count <= 64
   claim is_spread(bit_spreads[count], count)
-
-  binomials_are_spreads(bit_spreads[count], count)
 }
 
 pub proof fn byte_spreads_are_right(size: Int) {
@@ -117,7 +91,4 @@ proof fn binomials_are_spreads(row: Registers, count: Int) {
   claim is_spread(row, count)
 
   spreads.spreads_are_binomials(count)
-  prove every distance in 0..max_stages { row[distance] == spreads.spread(distance, count) } by {
-    cases distance
-  }
 }

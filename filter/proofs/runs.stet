@@ -51,11 +51,6 @@ proof fn nothing_is_summed(sums: [DigitSums], run: [u8], blocks_after: Int) {
   require block_start(run, blocks_after) <= 0,
     every row in sums { row == [[[0; 16]; 2]; max_digits] }
   claim are_summed(sums, run, blocks_after, [0, 0, 0])
-
-  columns.zeros_have_no_total(64, 0)
-  prove every stage in 0..sums.size {
-    every digit in 0..max_digits { summed(run, blocks_after, stage, digit, 0) == 0 }
-  }
 }
 
 proof fn a_digit_is_summed(
@@ -112,16 +107,9 @@ proof fn a_digit_is_summed(
         64,
         0,
       )
-      cases half
     } else {
       limits.high_products_are_zero(run, start, stage, distance, digit)
-      limits.high_products_are_zero(run, start + 64, stage, distance, digit)
     }
-  }
-
-  prove summed(run, blocks_after, stage, digit, distance + 1)
-      == summed(run, blocks_after, stage, digit, distance) + factors.sum(64) by {
-    cases distance
   }
 
   prove both_totals(before[stage][digit])
@@ -129,7 +117,6 @@ proof fn a_digit_is_summed(
   prove both_totals(after[stage][digit])
     == i32.wrap(summed(run, blocks_after, stage, digit, distance + 1))
   unfold are_summed(before, run, blocks_after, [stage, distance, digit])
-  unfold are_summed(after, run, blocks_after, [stage, distance, digit + 1])
 }
 
 proof fn the_digits_are_right(blocks_after: Int, distance: Int, digit: Int) {
@@ -168,7 +155,6 @@ proof fn a_stage_is_summed(sums: [DigitSums], run: [u8], blocks_after: Int, stag
         == products(run, start + 64, stage, distance, digit)
     } by {
       limits.high_products_are_zero(run, start, stage, distance, digit)
-      limits.high_products_are_zero(run, start + 64, stage, distance, digit)
     }
   }
 }
@@ -176,13 +162,6 @@ proof fn a_stage_is_summed(sums: [DigitSums], run: [u8], blocks_after: Int, stag
 proof fn a_block_is_summed(sums: [DigitSums], run: [u8], blocks_after: Int) {
   require are_summed(sums, run, blocks_after, [sums.size, 0, 0])
   claim are_summed(sums, run, blocks_after - 1, [0, 0, 0])
-
-  prove every stage in 0..sums.size {
-    every digit in 0..max_digits {
-      summed(run, blocks_after, stage, digit, max_stages)
-        == summed(run, blocks_after - 1, stage, digit, 0)
-    }
-  }
 }
 
 proof fn both_sums_make_a_digit(sums: [DigitSums], sum: Lanes, run: [u8], stage: Int, digit: Int) {
@@ -254,15 +233,7 @@ proof fn a_digit_is_totaled(
 
   if digit % 2 == 1 {
     columns.adding_lanes_adds_totals(before[column], after[column], sum, 256, 64, 0)
-    prove total(before[column], 64, 0) == i32.wrap(totaled(run, stage, 2 * (digit / 2), digit))
   }
-
-  prove total(after[column], 64, 0) == i32.wrap(totaled(run, stage, 2 * (digit / 2), digit + 1))
-  prove every pair in 0..digit / 2 {
-    totaled(run, stage, 2 * pair, digit) == totaled(run, stage, 2 * pair, digit + 1)
-  }
-
-  cases stage
 }
 
 proof fn columns_make_the_effect(totals: [Lanes; max_columns], packed: Lanes, run: [u8], n: Int) {
@@ -282,10 +253,6 @@ proof fn columns_make_the_effect(totals: [Lanes; max_columns], packed: Lanes, ru
       packed[first_columns[stage] + pair] == pair_total(run, stage, 2 * pair)
     } by {
       limits.a_pair_fits(run, stage, 2 * pair)
-      prove totaled(run, stage, 2 * pair, most_digits(stage)) == pair_total(run, stage, 2 * pair)
-      prove first_columns[stage] + pair < first_columns[n] by { cases stage }
     }
-
-    cases stage
   }
 }

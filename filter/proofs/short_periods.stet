@@ -75,11 +75,6 @@ proof fn Chunk.has_its_steps(self, batch: [u8], at: Int, size: Int, count: Int) 
   } by {
     from = at + k * size
     prove 0 <= k * size and from + size <= at + size * count
-    @steps(at, size).follow_on(count, k)
-    prove batches.step_of(batch, size, k) == @bytes[from..from + size]
-    spreads.bits_of_slice(@bytes, from, from + size)
-    prove @stream()[@taken.size + 8 * from..@taken.size + 8 * from + 8 * size]
-      == bits_of(@bytes)[8 * from..8 * (from + size)]
   }
 }
 
@@ -87,16 +82,12 @@ proof fn Chunk.has_its_periods(self, done: Int, count: Int) {
   require @ratio is 64 | 128 | 256
   claim every at in done..done + count + 1 {
     @through(at) == @steps(@ratio / 8 * done, @ratio / 8).through(at - done)
-  } by {
-    cases @ratio
   }
 }
 
 proof fn Chunk.has_whole_periods(self, count: Int) {
   require @ratio is 64 | 128 | 256, @taken.size % @ratio == 0, count == 8 * @bytes.size / @ratio
   claim @through(count).size % @ratio == 0
-
-  cases @ratio
 }
 
 proof fn Chunk.ends(self, before: Filter, after: Filter, bytes: [u8], weights: [Int]) {
@@ -109,18 +100,13 @@ proof fn Chunk.ends(self, before: Filter, after: Filter, bytes: [u8], weights: [
   claim after.has_filtered(bits_of(bytes), weights, before)
 
   size = @bytes.size - after.waiting_size
-  prove @ratio is 64 | 128 | 256
-  prove weights.size * @ratio == 8 * size by { cases @ratio }
+  prove weights.size * @ratio == 8 * size
   spreads.bits_join(before.waiting(), bytes)
-  spreads.bits_of_slice(@bytes, size, @bytes.size)
-  prove after.taken == @taken + bits_of(@bytes)[..8 * size]
   prove after.bits() == @stream()
   periods.more_bits_arrive(@taken, bits_of(before.waiting()), @stages, @ratio)
   prove every at in 0..weights.size {
     @taken.size + (at + 1) * @ratio <= @stream().size
       and @through(at + 1) == @stream()[..@taken.size + (at + 1) * @ratio]
-  } by {
-    cases @ratio
   }
 
   periods.many_periods_end(@taken, bits_of(@bytes), weights, @stages, @ratio)
@@ -147,11 +133,7 @@ proof fn narrow_sums_give_weights<n>(
         == latest_weight(steps.through(k + 1), n, 64)
   } by {
     sums_of_a_period(steps, count, k, n)
-    prove 64.power(n) == 1 << (6 * n)
     correction.the_correction_is_the_models([oldest[k], middle[k], newest[k]], n, 1 << (6 * n))
-    prove oldest[k] == exact.combed(ago(steps.through(k), 64), n, n, 64)
-    prove middle[k] == exact.combed(steps.through(k), n, n, 64)
-    prove newest[k] == exact.combed(steps.through(k + 1), n, n, 64)
   }
 }
 
@@ -177,9 +159,7 @@ proof fn wide_sums_give_weights<n, gain_bits>(
   } by {
     sums_of_a_period(steps, count, k, n)
     correction.the_correction_is_the_models([oldest[k], middle[k], newest[k]], n, 1 << gain_bits)
-    prove oldest[k] == exact.combed(ago(steps.through(k), steps.size), n, n, steps.size)
     prove middle[k] == exact.combed(steps.through(k), n, n, steps.size)
-    prove newest[k] == exact.combed(steps.through(k + 1), n, n, steps.size)
   }
 }
 
@@ -195,11 +175,7 @@ proof fn sums_of_a_period(steps: Steps, count: Int, k: Int, n: Int) {
   claim latest_weight(steps.through(k + 1), n, ratio)
     == model.weight_of(oldest, middle, newest, n, gain)
 
-  steps.follow_on(count, k)
-  exact.ago_adds_up(steps.through(k + 1), ratio, ratio)
   exact.combs_give_the_moving_sum(ago(steps.through(k), ratio), n, ratio)
-  exact.combs_give_the_moving_sum(steps.through(k), n, ratio)
-  exact.combs_give_the_moving_sum(steps.through(k + 1), n, ratio)
   exact.a_sum_is_at_most_the_gain(ago(steps.through(k), ratio), n, ratio)
   exact.a_sum_is_at_most_the_gain(steps.through(k), n, ratio)
   exact.a_sum_is_at_most_the_gain(steps.through(k + 1), n, ratio)

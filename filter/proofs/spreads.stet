@@ -40,7 +40,6 @@ pub proof fn effects_join(before: Bits, after: Bits, stage: Int) {
     shorter = after[..after.size - 1]
     effects_join(before, shorter, stage)
     effects_join(before, after, stage - 1)
-    prove (before + after)[..before.size + after.size - 1] == before + shorter
     carrying_is_a_step(before, after.size, stage)
   }
 }
@@ -70,7 +69,6 @@ pub proof fn leading_zeros_have_no_effect(count: Int, bits: Bits, stage: Int) {
   require stage < 6
   claim effect(zeros(count) + bits, stage) == effect(bits, stage)
 
-  effects_join(zeros(count), bits, stage)
   prove every earlier in stage - 5..stage + 1 { effect(zeros(count), earlier) == 0 } by {
     zeros_have_no_effect(zeros(count), earlier)
   }
@@ -120,7 +118,4 @@ pub proof fn bits_of_slice(bytes: [u8], from: Int, to: Int) {
 pub proof fn bits_go_on(bytes: [u8], from: Int, to: Int) {
   require 0 <= from <= to <= bytes.size
   claim bits_of(bytes[..to]) == bits_of(bytes[..from]) + bits_of(bytes[from..to])
-
-  bits_join(bytes[..from], bytes[from..to])
-  prove bytes[..from] + bytes[from..to] == bytes[..to]
 }

@@ -96,26 +96,48 @@ The integrators are linear, even as they wrap, so they can take in many bits at 
 | Any other | any_ratio | 64 bits at a time from tables, or up to 512 bytes if there are enough |
 
 Each loop is compiled for each number of stages and kind of processor. That adds about 3.5 MB to a
-program, of which little is ever loaded, and about ten seconds to its first build.
+program, of which little is ever loaded, and about ten seconds to its first build. A program's first
+`stet prove` or release takes about three minutes more on four cores, since Stet proves much of the
+package again for it. Later ones use the cache.
 
 ## What's proved, and what's tested
 
-Proved for every input:
+filter/model.stet is the slow version: moving sums in numbers that have no limit. The main claims
+are in decimator.stet and proved.stet, and the lemmas are in filter/proofs/.
+
+Proved for every setting, every stream of any length, and all four loops:
+- **The weights are exactly the slow version's.** Each `push` returns just the weights that its
+  bytes complete, with none missing, added or late. So the sums never pass the gain, and each weight
+  is the count nearest to its corrected level, or the end of the scale if the level is past it.
+- **`push_bits` hands over the same weights,** once each and in order. That proof stops at
+  `hand_over`, the one-line helper that calls your closure.
+- **Chunks change nothing.** The readings depend only on the bits so far, however they were cut, and
+  whichever of the two calls took them.
+- **The first weight** comes after `(stages + 2) * ratio` bits, and then one for every `ratio` bits.
+- **A steady load reads true from the first weight.** If any `ratio` bits in a row have the same
+  number of ones, every weight is the count nearest to that share of the scale.
+- **Full and empty are never confused.** If any `ratio` bits in a row are at least three quarters
+  ones, every weight is in the top half of the scale. At a quarter or less, it's in the bottom half.
 - Settings are accepted exactly when there are 1 to 6 stages, the ratio is at least 1, and the
   largest sum fits in 64 bits.
-- Given three outputs of the combs, the weight is the count nearest to their corrected level, or the
-  end of the scale if the level is past it. If they're equal or evenly spaced, the correction adds
-  no bias. At ratios of 64, 128 and 256, that's proved for outputs up to `ratio` to the power
-  `stages`, which is the most that true ones reach. That the combs give the right outputs is only
-  tested.
+- The correction adds no bias to three sums that are equal or evenly spaced.
 - No stream makes the filter panic or loop forever. Making a filter and filtering never allocate,
   apart from the list that `push` returns and whatever your closure does.
 
+The proofs rely on the large tables of spreads and their digits, and each build checks every entry of
+those against its formula. The proofs are about the source, and not the machine code that's made
+from it.
+
 Only tested:
-- The weights equal those of the slow version with 128-bit moving sums, on generated streams and
-  settings, and on over 300 million bits of simulated traffic. A script repeats the comparison for
-  each kind of ratio in optimized builds, with and without AVX-512.
-- Cutting the stream at any bit changes no weight, and each weight comes out on time.
-- A steady load reads true from the first weight, as does a stream of ones at the largest ratios
-  for two to six stages.
+- Optimized builds give the same weights as a second slow version, which uses 128-bit moving sums
+  (test/support/moving_sums.stet). Scripts check each kind of ratio with AVX-512, with AVX2 and VNNI,
+  and with AVX2 alone. The first two need a machine that has them, and the last needs Valgrind.
+  Builds for older x86 processors, arm64 and JavaScript aren't tested.
+- Each loop matches that version on 300 million bits of simulated traffic, and reads a stream of
+  ones as full at its largest ratios.
+- Each loop gets through 300 million bits in under five seconds, at one or two settings. The times
+  under Speed were measured by hand.
+- `hand_over` calls your closure, and nothing else does.
 - The flat passband (at a ratio of 1,600), and all of the simulator.
+- A program that adds the package can prove that it doesn't panic. That's slow/caller_proofs.sh,
+  which takes minutes, so run it by hand after changing a claim or a guard.

@@ -97,7 +97,7 @@ The integrators are linear, even as they wrap, so they can take in many bits at 
 
 Each loop is compiled for each number of stages and kind of processor. That adds about 3.5 MB to a
 program, of which little is ever loaded, and about ten seconds to its first build. A program's first
-`stet prove` or release takes about three minutes more on four cores, since Stet proves much of the
+`stet prove` or release takes two to three minutes on four cores, since Stet proves much of the
 package again for it. Later ones use the cache.
 
 ## What's proved, and what's tested
@@ -124,14 +124,13 @@ Proved for every setting, every stream of any length, and all four loops:
 - No stream makes the filter panic or loop forever. Making a filter and filtering never allocate,
   apart from the list that `push` returns and whatever your closure does.
 
-The proofs rely on the large tables of spreads and their digits, and each build checks every entry of
-those against its formula. The proofs are about the source, and not the machine code that's made
-from it.
+The proofs rely on the large tables of spreads and their digits, and each build checks every entry
+against its formula. The proofs are about the source, and not the machine code that's made from it.
 
 Only tested:
 - Optimized builds give the same weights as a second slow version, which uses 128-bit moving sums
-  (test/support/moving_sums.stet). Scripts check each kind of ratio with AVX-512, with AVX2 and VNNI,
-  and with AVX2 alone. The first two need a machine that has them, and the last needs Valgrind.
+  (test/support/moving_sums.stet). Scripts check each kind of ratio with AVX-512, with AVX2 and
+  VNNI, and with AVX2 alone. The first two need a machine that has them, and the last Valgrind.
   Builds for older x86 processors, arm64 and JavaScript aren't tested.
 - Each loop matches that version on 300 million bits of simulated traffic, and reads a stream of
   ones as full at its largest ratios.

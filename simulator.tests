@@ -46,6 +46,23 @@ test "the modulator stays stable under the most violent loads" (seed: Int, perio
   }
 }
 
+// Swings the load from one end of the sensor's range to the other, a tenth more slowly each time.
+fn shake(edit sensor: Sensor, slowest_bytes: Int) {
+  var bytes = 1.0, is_high = false
+  while bytes.to_int() is some(byte_count) and 1 <= byte_count < slowest_bytes {
+    _ = sensor.sample(if is_high { max_grams } else { min_grams }, byte_count)
+    (bytes, is_high) = (1.1 * bytes, not is_high)
+  }
+}
+
+test "a load reads true as soon as the deck stops shaking" {
+  var sensor = Sensor.new(1)
+  shake(edit sensor, 3000)
+  for reading in readings(edit sensor, 38_500_000, 50_000) {
+    expect (reading - 38_500_000).abs() < 1000
+  }
+}
+
 test "a seed repeats its stream, however it's asked for" {
   var whole = Sensor.new(5), pieces = Sensor.new(5), other = Sensor.new(6)
   stream = whole.sample(1000, 500)

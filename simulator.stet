@@ -30,6 +30,16 @@ pub fn Sensor.new(seed: Int, noise_grams: NoiseGrams = 20_000) -> Sensor {
 
 // Returns the next 8 * byte_count bits, with a load of `grams` on the deck.
 pub fn Sensor.sample(edit self, grams: Int, byte_count: Size) -> List<u8> {
+  spec ones = result.sum(byte => byte.count_ones())
+  spec load = 40_000_000 + grams.clamp(-20_000_000, 100_000_000)
+
+  // Whatever loads came before, the ones are this load's share of the bits, give or take the noise
+  // and 70 more.
+  claim result.size == byte_count
+  claim (160_000_000 * ones - 8 * byte_count * load).abs()
+    <= 8 * byte_count * old @noise_grams + 160_000_000 * 70
+  claim never panics
+
   level = empty_deck_grams + grams.clamp(min_grams, max_grams)
   var bytes = List<u8>()
   for _ in 0..byte_count {

@@ -16,6 +16,8 @@
 5. A weight never wraps around: a full deck can't read as an empty one, nor an empty one as full.
 6. No stream crashes the filter or makes its memory grow, and a few hundred million bits take no
    more than seconds.
+7. The simulated sensor follows the load that's on the deck now, however roughly it was loaded
+   before.
 
 ## Other rules
 - A level that's exactly halfway between two counts rounds up.

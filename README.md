@@ -124,6 +124,9 @@ Proved for every setting, every stream of any length, and all four loops:
 - No stream makes the filter panic or loop forever. Making a filter and filtering never allocate,
   apart from the list that `push` returns and whatever your closure does.
 
+Proved of the simulated sensor: whatever loads came before, `sample` never panics, and its ones are
+the load's share of its bits, give or take the noise and 70 more.
+
 The proofs rely on the large tables of spreads and their digits, and each build checks every entry
 against its formula. The proofs are about the source, and not the machine code that's made from it.
 
@@ -137,6 +140,7 @@ Only tested:
 - Each loop gets through 300 million bits in under five seconds, at one or two settings. The times
   under Speed were measured by hand.
 - `hand_over` calls your closure, and nothing else does.
-- The flat passband (at a ratio of 1,600), and all of the simulator.
+- The flat passband (at a ratio of 1,600), and the rest of the simulator, such as how finely its
+  loads can be read.
 - A program that adds the package can prove that it doesn't panic. That's slow/caller_proofs.sh,
   which takes minutes, so run it by hand after changing a claim or a guard.

@@ -13,15 +13,25 @@ pub const bits_per_second = 1_000_000
 const grams_per_scale = 160_000_000
 const empty_deck_grams = grams_per_scale / 4
 
-// The sensor saturates at densities of 1/8 and 7/8, which keeps its modulator stable.
+// The sensor saturates at densities of 1/8 and 7/8, which leaves its modulator room for the noise.
 const min_grams = -20_000_000
 const max_grams = 100_000_000
+
+// The modulator's second sum saturates too, as a real one's does, or a load that swings in step
+// with it would build it up without limit. A steady load takes it to about an eighth of this.
+const max_second_sum = 32 * grams_per_scale
 
 pub type NoiseGrams = Int where 0 <= it <= 1_000_000
 
 // A load cell and a second-order delta-sigma modulator, which pushes the error of its one-bit
 // output up to high frequencies, where the filter removes it.
 pub type Sensor { noise_grams: NoiseGrams, rng: random.Rng, first_sum: Int, second_sum: Int }
+  // The first sum is all the load that the ones haven't yet made up for, so it's never clamped. It
+  // stays small because the second sum changes sign, and turns it back, before it can grow further.
+  claim @second_sum.abs() <= max_second_sum
+  claim @first_sum.abs() <= max_second_sum + 2 * grams_per_scale
+  claim if @second_sum > 0 { @first_sum >= -max_second_sum - grams_per_scale }
+  claim if @second_sum <= 0 { @first_sum <= max_second_sum + grams_per_scale }
 
 // Each byte's load is off by a random amount of up to noise_grams. A seed repeats a stream exactly.
 pub fn Sensor.new(seed: Int, noise_grams: NoiseGrams = 20_000) -> Sensor {
@@ -42,7 +52,16 @@ pub fn Sensor.sample(edit self, grams: Int, byte_count: Size) -> List<u8> {
 
   level = empty_deck_grams + grams.clamp(min_grams, max_grams)
   var bytes = List<u8>()
-  for _ in 0..byte_count {
+  for done in 0..byte_count {
+    // The first sum has kept whatever the ones so far fall short by.
+    invariant bytes.size == done
+    invariant (
+      @first_sum
+        - old @first_sum
+        + grams_per_scale * bytes.sum(byte => byte.count_ones())
+        - 8 * done * level
+    ).abs() <= 8 * done * @noise_grams
+
     noise = @rng.below(2 * @noise_grams + 1) - @noise_grams
     bytes.push(@modulate(level + noise))
   }
@@ -52,11 +71,19 @@ pub fn Sensor.sample(edit self, grams: Int, byte_count: Size) -> List<u8> {
 
 // Returns eight bits whose density follows level / grams_per_scale.
 fn Sensor.modulate(edit self, level: Int) -> u8 {
+  require 0 <= level <= grams_per_scale
+
+  claim @first_sum == old @first_sum + 8 * level - result.count_ones() * grams_per_scale
+
   var byte: u8 = 0
-  for _ in 0..8 {
+  for done in 0..8 {
+    invariant byte < 1 << done
+    invariant @first_sum == old @first_sum + done * level - byte.count_ones() * grams_per_scale
+
     bit = Int(@second_sum > 0)
     @first_sum += level - bit * grams_per_scale
-    @second_sum += @first_sum - bit * grams_per_scale + grams_per_scale / 2
+    rise = @first_sum - bit * grams_per_scale + grams_per_scale / 2
+    @second_sum = (@second_sum + rise).clamp(-max_second_sum, max_second_sum)
     byte = (byte << 1) | u8(bit)
   }
 

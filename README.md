@@ -114,10 +114,11 @@ Proved for every setting, every stream of any length, and all four loops:
 - **Chunks change nothing.** The readings depend only on the bits so far, however they were cut, and
   whichever of the two calls took them.
 - **The first weight** comes after `(stages + 2) * ratio` bits, and then one for every `ratio` bits.
-- **A steady load reads true from the first weight.** If any `ratio` bits in a row have the same
-  number of ones, every weight is the count nearest to that share of the scale.
-- **Full and empty are never confused.** If any `ratio` bits in a row are at least three quarters
-  ones, every weight is in the top half of the scale. At a quarter or less, it's in the bottom half.
+- **A steady load reads true,** from the first weight, or `(stages + 2) * ratio` bits after a change.
+  If every run of `ratio` bits in that time has exactly the same number of ones, the weight is the
+  count nearest to that share of the scale. How close a noisy load reads is only tested.
+- **Full and empty are never confused.** If every such run is at least three quarters ones, the
+  weight is in the top half of the scale. At a quarter or less, it's in the bottom half.
 - Settings are accepted exactly when there are 1 to 6 stages, the ratio is at least 1, and the
   largest sum fits in 64 bits.
 - The correction adds no bias to three sums that are equal or evenly spaced.

@@ -174,6 +174,17 @@ test "any period that repeats reads as its share of ones, at any ratio" (
   }
 }
 
+test "a new load reads true once it has been steady for as long as the first weight takes" (
+  stages: AnyStages,
+  seed: Int,
+) {
+  for ratio in [8, 64, 256, 1000, 1624] {
+    bytes =
+      rough_stream(seed, ratio)[..10 * ratio / 8] + List.filled((stages + 2) * ratio / 8, u8(0xb5))
+    expect weights_of(stages, ratio, bytes).last() == 655_359
+  }
+}
+
 test "a refusal says what to change" {
   expect Decimator.new(4, 65_536) fails :registers_too_narrow
   expect "{Refusal.stages_out_of_range}" == "the filter must have from 1 to 6 stages"

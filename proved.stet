@@ -41,16 +41,34 @@ pub proof fn weights_come_on_time(bits: Bits, stages: Int, ratio: Int) {
   claim weights(bits, stages, ratio).size == max(bits.size / ratio - stages - 1, 0)
 }
 
-// Says that any `ratio` bits in a row have from `low` to `high` ones.
-pub spec fn load_stays_within(bits: Bits, ratio: Int, low: Int, high: Int) -> Bool {
-  require ratio >= 1
+// Says that every run of `ratio` bits has from `low` to `high` ones, in the stages + 2 periods that
+// end with weight number `index`. The load may be anything before those, and after them.
+pub spec fn load_stays_within(
+  bits: Bits,
+  stages: Int,
+  ratio: Int,
+  low: Int,
+  high: Int,
+  index: Int,
+) -> Bool {
+  require stages >= 1, ratio >= 1
 
-  every end in ratio..bits.size + 1 { low <= bits[end - ratio..end].count(bit => bit) <= high }
+  runs_stay_within(bits, ratio, low, high, index * ratio, (index + stages + 2) * ratio)
 }
 
-// Every weight, even the first, is the count that's nearest to ones / ratio of the scale.
+// Says that of every run in bits[from..to].
+spec fn runs_stay_within(bits: Bits, ratio: Int, low: Int, high: Int, from: Int, to: Int) -> Bool {
+  require ratio >= 1
+
+  0 <= from and to <= bits.size and every end in from + ratio..to + 1 {
+    low <= bits[end - ratio..end].count(bit => bit) <= high
+  }
+}
+
+// Once a load has been steady for that long, its weight is the count that's nearest to ones / ratio
+// of the scale. That goes for the first weight too.
 pub proof fn a_steady_load_reads_true(bits: Bits, stages: Int, ratio: Int, ones: Int, index: Int) {
-  require 1 <= stages <= 6, ratio >= 1, load_stays_within(bits, ratio, ones, ones)
+  require 1 <= stages <= 6, ratio >= 1, load_stays_within(bits, stages, ratio, ones, ones, index)
   require 0 <= index < weights(bits, stages, ratio).size
 
   spec weight = weights(bits, stages, ratio)[index]
@@ -72,7 +90,8 @@ pub proof fn full_and_empty_are_never_confused(
   index: Int,
 ) {
   require 1 <= stages <= 6, ratio >= 1, 0 <= low <= high <= ratio
-  require load_stays_within(bits, ratio, low, high), 0 <= index < weights(bits, stages, ratio).size
+  require load_stays_within(bits, stages, ratio, low, high, index)
+  require 0 <= index < weights(bits, stages, ratio).size
   claim if 4 * low >= 3 * ratio { weights(bits, stages, ratio)[index] >= 1 << 19 }
   claim if 4 * high <= ratio { weights(bits, stages, ratio)[index] < 1 << 19 }
 
@@ -82,7 +101,7 @@ pub proof fn full_and_empty_are_never_confused(
 }
 
 proof fn weight_lies_within(bits: Bits, stages: Int, ratio: Int, low: Int, high: Int, index: Int) {
-  require 1 <= stages <= 6, ratio >= 1, load_stays_within(bits, ratio, low, high)
+  require 1 <= stages <= 6, ratio >= 1, load_stays_within(bits, stages, ratio, low, high, index)
   require 0 <= index < weights(bits, stages, ratio).size
 
   spec least = low * ratio.power(stages - 1)
@@ -107,8 +126,8 @@ proof fn weight_lies_within(bits: Bits, stages: Int, ratio: Int, low: Int, high:
 }
 
 proof fn sum_lies_within(bits: Bits, stages: Int, ratio: Int, low: Int, high: Int, end: Int) {
-  require stages >= 1, ratio >= 1, load_stays_within(bits, ratio, low, high)
-  require stages * ratio <= end <= bits.size
+  require stages >= 1, ratio >= 1
+  require runs_stay_within(bits, ratio, low, high, end - stages * ratio, end)
   decreases stages
   claim low * ratio.power(stages - 1) <= moving_sum(bits[..end], stages, ratio)
   claim moving_sum(bits[..end], stages, ratio) <= high * ratio.power(stages - 1)

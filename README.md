@@ -122,8 +122,9 @@ Proved for every setting, every stream of any length, and all four loops:
 - Settings are accepted exactly when there are 1 to 6 stages, the ratio is at least 1, and the
   largest sum fits in 64 bits.
 - The correction adds no bias to three sums that are equal or evenly spaced.
-- No stream makes the filter panic or loop forever. Making a filter and filtering never allocate,
-  apart from the list that `push` returns and whatever your closure does.
+- No stream makes the filter panic or loop forever, and its state can't grow. Making a filter and
+  `push_bits` never allocate, apart from whatever your closure does. `push` allocates the list that
+  it returns, and nothing checks that it allocates no more.
 
 Proved of the simulated sensor: whatever loads came before, `sample` never panics, and its ones are
 the load's share of its bits, give or take the noise and 70 more.

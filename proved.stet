@@ -35,6 +35,11 @@ pub fn pushing_bits_ends_off_the_heap(edit filter: Decimator, bytes: [u8], start
   filter.push_bits(bytes, start, end, _ => {})
 }
 
+// A Plain value owns no memory, so this only compiles while a filter has nothing that could grow.
+pub fn the_state_has_a_fixed_size(filter: Decimator) { require_plain(filter) }
+
+fn require_plain<T: Plain>(_value: T) {}
+
 // The first weight comes after (stages + 2) * ratio bits, and then there's one every `ratio` bits.
 pub proof fn weights_come_on_time(bits: Bits, stages: Int, ratio: Int) {
   require stages >= 1, ratio >= 1

@@ -116,9 +116,7 @@ proof fn weight_lies_within(bits: Bits, stages: Int, ratio: Int, low: Int, high:
   claim weights(bits, stages, ratio)[index] <= weight_of(least, most, least, stages, gain)
 
   end = (index + stages + 2) * ratio
-  prove weights(bits, stages, ratio)[index] == latest_weight(bits[..end], stages, ratio) by {
-    unfold period_weights(bits, stages, ratio)
-  }
+  prove weights(bits, stages, ratio)[index] == latest_weight(bits[..end], stages, ratio)
 
   sum_lies_within(bits, stages, ratio, low, high, end)
   sum_lies_within(bits, stages, ratio, low, high, end - ratio)

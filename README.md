@@ -114,9 +114,9 @@ Proved for every setting, every stream of any length, and all four loops:
 - **Chunks change nothing.** The readings depend only on the bits so far, however they were cut, and
   whichever of the two calls took them.
 - **The first weight** comes after `(stages + 2) * ratio` bits, and then one for every `ratio` bits.
-- **A steady load reads true,** from the first weight, or `(stages + 2) * ratio` bits after a change.
-  If every run of `ratio` bits in that time has exactly the same number of ones, the weight is the
-  count nearest to that share of the scale. How close a noisy load reads is only tested.
+- **A steady load reads true.** If every run of `ratio` bits in the last `(stages + 2) * ratio` has
+  exactly the same number of ones, the weight is the count nearest to that share of the scale. That
+  goes for the first weight too. How close a noisy load reads is only tested.
 - **Full and empty are never confused.** If every such run is at least three quarters ones, the
   weight is in the top half of the scale. At a quarter or less, it's in the bottom half.
 - Settings are accepted exactly when there are 1 to 6 stages, the ratio is at least 1, and the
@@ -127,7 +127,7 @@ Proved for every setting, every stream of any length, and all four loops:
   it returns, and nothing checks that it allocates no more.
 
 Proved of the simulated sensor: whatever loads came before, `sample` never panics, and its ones are
-the load's share of its bits, give or take the noise and 70 more.
+the load's share of its bits, give or take the noise and another 70 ones.
 
 The proofs rely on the large tables of spreads and their digits, and each build checks every entry
 against its formula. The proofs are about the source, and not the machine code that's made from it.
@@ -144,5 +144,5 @@ Only tested:
 - `hand_over` calls your closure, and nothing else does.
 - The flat passband (at a ratio of 1,600), and the rest of the simulator, such as how finely its
   loads can be read.
-- A program that adds the package can prove that it doesn't panic. That's slow/caller_proofs.sh,
-  which takes minutes, so run it by hand after changing a claim or a guard.
+- A program that uses the filter, without the simulator, can prove that it doesn't panic. That's
+  slow/caller_proofs.sh, which takes minutes, so run it by hand after changing a claim or a guard.

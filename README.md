@@ -82,7 +82,7 @@ On one core of a Xeon server with AVX-512, 400 million bits take about:
 
 The first four take about three times as long with AVX2 and VNNI, and five times with AVX2 alone. A
 call costs 7 to 80 ns however small its chunk is, so push a hundred bytes or more at a time if you
-can.
+can. A development build, such as `stet run` makes, can be a hundred times slower.
 
 The integrators are linear, even as they wrap, so they can take in many bits at once
 (filter/registers.stet). Vectors work out what those bits add (filter/columns.stet), from about
@@ -139,8 +139,8 @@ Only tested:
   Builds for older x86 processors, arm64 and JavaScript aren't tested.
 - Each loop matches that version on 300 million bits of simulated traffic, and reads a stream of
   ones as full at its largest ratios.
-- Each loop gets through 300 million bits in under five seconds, at one or two settings. The times
-  under Speed were measured by hand.
+- In an optimized build, each loop gets through 300 million bits in under five seconds, at one or
+  two settings. The times under Speed were measured by hand.
 - `hand_over` calls your closure, and nothing else does.
 - The flat passband (at a ratio of 1,600), and the rest of the simulator, such as how finely its
   loads can be read.

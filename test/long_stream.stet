@@ -71,24 +71,7 @@ fn ones_read_as_full(stages: Int, ratio: Int) -> Bool {
   weights == [max_weight]
 }
 
-// SPEC.md allows seconds, and these take a small part of one, so a busy machine won't fail this.
-fn is_fast_enough(stages: Int, ratio: Int) -> Bool {
-  var filter = Decimator.new(stages, ratio), rng = random.new(5), count = 0
-  chunk = rng.bytes(125)
-  start = Clock.monotonic()
-  for _ in 0..300_000 { count += filter.push(chunk).size }
-
-  Clock.monotonic() - start < 5s and count == 300_000_000 / ratio - stages - 1
-}
-
 fn main() -> u8 {
-  for (stages, ratio) in traffic_filters {
-    if not is_fast_enough(stages, ratio) {
-      Log.line("{stages} stages at a ratio of {ratio} didn't filter 300 million bits in 5 seconds")
-      return 1
-    }
-  }
-
   matches =
     parallel.map(traffic_filters, ((stages, ratio)) => traffic_matches_moving_sums(stages, ratio))
   for index, (stages, ratio) in traffic_filters {

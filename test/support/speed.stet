@@ -1,0 +1,28 @@
+// Checks that each loop is as fast as SPEC.md asks. speed.sh runs it.
+
+import decimator { Decimator }
+import random
+
+// Stages and ratios for any_ratio, long_periods, medium_periods, and both loops of short_periods.
+const filters = [(4, 65_535), (4, 65_528), (6, 1_024), (6, 256), (4, 64)]
+
+// SPEC.md allows seconds, and these take a small part of one, so a busy machine won't fail this.
+fn is_fast_enough(stages: Int, ratio: Int) -> Bool {
+  var filter = Decimator.new(stages, ratio), rng = random.new(5), count = 0
+  chunk = rng.bytes(125)
+  start = Clock.monotonic()
+  for _ in 0..300_000 { count += filter.push(chunk).size }
+
+  Clock.monotonic() - start < 5s and count == 300_000_000 / ratio - stages - 1
+}
+
+fn main() -> u8 {
+  for (stages, ratio) in filters {
+    if not is_fast_enough(stages, ratio) {
+      Log.line("{stages} stages at a ratio of {ratio} didn't filter 300 million bits in 5 seconds")
+      return 1
+    }
+  }
+
+  0
+}

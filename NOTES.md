@@ -1,16 +1,11 @@
 # Notes
 
 ## Open questions
-- SPEC.md doesn't say what to give while the filter is still filling. Those readings would be too
-  low, so they're held back. An instrument that wants them would need a new setting.
-- SPEC.md doesn't say what happens when the correction overshoots the twenty bits. The weight stops
-  at the end of the scale, with no separate overload flag. So a step from no ones to 97.6% gives one
-  weight of 1,048,575 at four stages, just as a stream that's stuck at ones does.
-- Should the simulated sensor report an overload? It reads 150 tonnes as a steady 100, which looks
-  like a true weight. The alternative is for `sample` to fail, or for the stream to be all ones.
-- Should settings that can't resolve twenty bits be refused? They're accepted, and their weights use
-  the same scale. With a noiseless simulated sensor, a steady load reads up to 4.3 tonnes out with
-  one stage at a ratio of 64, and 66 kg with four. Four at 1,000 are within a count.
+- Which tare does the count that ends a visit display? The ticket is issued and then the tare is
+  cleared, so that count's net still uses the lorry's tare, and the next count's doesn't.
+- Is the 2% that zeroing may hide measured before rounding? It is here, as the zero key's own limit
+  is. So where 2% of the capacity isn't whole divisions, the display can drop by the next whole one.
+- Should a tare above the gross spoil a ticket? It doesn't, and the ticket's net is negative.
 
 ## Rules that must always hold
 1. Every weight is exactly what the slow version gives, with moving sums too wide to overflow,
@@ -25,6 +20,10 @@
    more than seconds.
 7. The simulated sensor follows the load that's on the deck now, however roughly it was loaded
    before.
+8. Every visit that ends gets exactly one ticket, and a ticket's gross is always one that was
+   displayed as steady during that visit.
+9. However often I zero the indicator, it never hides more than 2% of the capacity.
+10. No counts or keys crash the indicator or make its memory grow.
 
 ## Other rules
 - A level that's exactly halfway between two counts rounds up.
@@ -33,3 +32,11 @@
 - Bits that don't yet complete a weight wait for the next chunk. There's no flush.
 - The simulated sensor gives a density of 1/4 for an empty deck and 3/4 at 80 tonnes. It saturates
   below -20 and above 100 tonnes, and a seed always repeats its stream.
+- A weight that stops at the end of the scale has no flag of its own, so the indicator takes it for
+  a sensor fault. So it does any number below 0 or above 1,048,575, which no filter gives.
+- Coarse filter settings are accepted, and their weights use the same scale.
+- An overload or an underload still has a gross, and can be steady. So an overload starts a visit,
+  a steady underload ends one, and the zero key can take a steady underload that's in its range.
+- A sensor fault neither starts nor ends a visit.
+- The zero key doesn't restart the window, or change what the visit has seen so far.
+- Every kind of ticket takes a number and clears the tare.

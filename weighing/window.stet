@@ -10,6 +10,15 @@ pub type Window { counts: [Count; max_window], filled: Size } where filled <= ma
 
 pub spec fn Window.held(self) -> [Int] { @counts[..@filled] }
 
+// Says that it holds as many of the latest counts as it can, without going back past a fault.
+pub spec fn Window.follows(self, counts: [Int], scale: Scale) -> Bool {
+  start = counts.size - @filled
+  start >= 0
+    and @filled <= scale.window
+    and @held() == counts[start..]
+    and (@filled == scale.window or start == 0 or not (0 < counts[start - 1] < 1_048_575))
+}
+
 pub fn Window.new() -> Window {
   claim result.held() == []
 

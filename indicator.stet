@@ -19,9 +19,32 @@ const overload_divisions = 9
 pub data Weights { gross_kg: Int, net_kg: Int, is_steady: Bool }
 pub type Display = weights(Weights) | sensor_fault | overload | underload
 
+pub type ZeroRefusal = not_steady | out_of_range
+pub type TareRefusal = not_whole_divisions | out_of_range
+
+ZeroRefusal is Shown {
+  fn text(self) -> Text {
+    match self {
+      :not_steady => "can't zero until the reading is steady"
+      :out_of_range => "can't zero more than 2% of the capacity away from the calibrated empty deck"
+    }
+  }
+}
+
+TareRefusal is Shown {
+  fn text(self) -> Text {
+    match self {
+      :not_whole_divisions => "the tare must be a whole number of divisions"
+      :out_of_range => "the tare must be from 0 to the capacity"
+    }
+  }
+}
+
 pub type Indicator {
   scale: Scale,
   window: Window,
+  zero: Count,
+  tare_kg: Int,
   // This is the latest reading's level, or none if that wasn't steady.
   steady_level: Count?,
   // This is every count so far. Only the proofs keep it.
@@ -30,6 +53,8 @@ pub type Indicator {
   claim @window.follows(@counts, @scale)
   claim (@steady_level is not none) == @is_steady()
   claim if @steady_level is some(level) { is_mean(level, @latest_counts()) }
+  claim @is_near_empty(@zero)
+  claim 0 <= @tare_kg <= @scale.capacity_kg
 
 pub spec fn Indicator.latest_counts(self) -> [Int] {
   @counts[max(@counts.size - @scale.window, 0)..]
@@ -37,13 +62,22 @@ pub spec fn Indicator.latest_counts(self) -> [Int] {
 
 pub spec fn Indicator.is_steady(self) -> Bool { are_steady(@latest_counts(), @scale) }
 
+// Says that a level is within a fiftieth of the capacity of the calibration's empty count.
+pub spec fn Indicator.is_near_empty(self, level: Int) -> Bool {
+  50 * (level - @scale.empty_count).abs() * @scale.test_load_kg <= @scale.capacity_kg * @scale.span
+}
+
 pub fn Indicator.new(settings: Settings) -> Indicator fails Refusal {
   claim succeeds == settings.are_valid()
   claim if succeeds { result.scale.has_settings(settings) and result.counts == [] }
+  claim if succeeds { result.zero == settings.empty_count and result.tare_kg == 0 }
 
+  checked = Scale.new(settings)
   Indicator {
-    scale: Scale.new(settings),
+    scale: checked,
     window: Window.new(),
+    zero: checked.empty_count,
+    tare_kg: 0,
     steady_level: none,
     counts: proof_only([]),
   }
@@ -61,12 +95,34 @@ pub fn Indicator.push(edit self, count: Int) -> Display {
   }
 
   @steady_level = @window.add(latest, @scale)
-  gross_kg = @scale.gross(@steady_level else latest, @scale.empty_count)
-  display_for(gross_kg, @steady_level is not none, @scale)
+  gross_kg = @scale.gross(@steady_level else latest, @zero)
+  @display(gross_kg, @steady_level is not none)
 }
 
-fn display_for(gross_kg: Gross, is_steady: Bool, scale: Scale) -> Display {
-  if gross_kg > scale.capacity_kg + overload_divisions * scale.division_kg { return :overload }
-  if gross_kg < -underload_divisions * scale.division_kg { return :underload }
-  :weights(Weights { gross_kg, net_kg: gross_kg, is_steady })
+fn Indicator.display(self, gross_kg: Gross, is_steady: Bool) -> Display {
+  if gross_kg > @scale.capacity_kg + overload_divisions * @scale.division_kg { return :overload }
+  if gross_kg < -underload_divisions * @scale.division_kg { return :underload }
+  :weights(Weights { gross_kg, net_kg: gross_kg - @tare_kg, is_steady })
+}
+
+// The zero key. It moves the zero to the latest reading's level, for later readings.
+pub fn Indicator.set_zero(edit self) fails ZeroRefusal {
+  claim succeeds == (old @steady_level is some(level) and @is_near_empty(level))
+  claim if succeeds { @steady_level == @zero } else { @zero == old @zero }
+  claim identical(self, Indicator { ..old self, zero: @zero })
+
+  level = @steady_level else fail :not_steady
+  if not @scale.is_in_zero_range(level) { fail :out_of_range }
+  @zero = level
+}
+
+// Enters a tare, which replaces any earlier one.
+pub fn Indicator.set_tare(edit self, kg: Int) fails TareRefusal {
+  claim succeeds == (0 <= kg <= @scale.capacity_kg and kg % @scale.division_kg == 0)
+  claim @tare_kg == if succeeds { kg } else { old @tare_kg }
+  claim identical(self, Indicator { ..old self, tare_kg: @tare_kg })
+
+  if kg < 0 or kg > @scale.capacity_kg { fail :out_of_range }
+  if kg % @scale.division_kg != 0 { fail :not_whole_divisions }
+  @tare_kg = kg
 }

@@ -63,3 +63,49 @@ test "wrong settings are refused at the start, saying why" {
 
   panic("a window of 1 was accepted")
 }
+
+test "the zero key needs a steady level within 2% of the calibration's empty count" {
+  var indicator = Indicator.new(usual)
+  expect indicator.set_zero() fails :not_steady
+  _ = indicator.displays([203_000; 2])
+  expect indicator.set_zero() fails :not_steady
+  expect indicator.displays([203_000]) == [steady(300)]
+  indicator.set_zero()
+  expect indicator.displays([203_000]) == [steady(0)]
+
+  for count in [206_000, 209_000, 212_000] {
+    _ = indicator.displays([count; 3])
+    indicator.set_zero()
+  }
+
+  _ = indicator.displays([212_001; 3])
+  expect indicator.set_zero() fails :out_of_range
+  expect indicator.displays([215_000; 3]).last() == steady(300)
+}
+
+test "the zero key can take a steady underload, down to 2% below the empty count" {
+  var indicator = Indicator.new(usual)
+  _ = indicator.displays([187_999; 3])
+  expect indicator.set_zero() fails :out_of_range
+  expect indicator.displays([188_000; 3]).last() == :underload
+  indicator.set_zero()
+  expect indicator.displays([188_000]) == [steady(0)]
+}
+
+test "the zero key is refused after a sensor fault" {
+  var indicator = Indicator.new(usual)
+  _ = indicator.displays([203_000, 203_000, 203_000, 0])
+  expect indicator.set_zero() fails :not_steady
+}
+
+test "a tare is whole divisions up to the capacity, and a refused one changes nothing" {
+  var indicator = Indicator.new(usual)
+  indicator.set_tare(60_000)
+  expect indicator.set_tare(12_510) fails :not_whole_divisions
+  expect indicator.set_tare(each(-20, 60_020, Int.min_value())) fails :out_of_range
+  expect indicator.displays([300_000])
+    == [:weights(Weights { gross_kg: 10_000, net_kg: -50_000, is_steady: false })]
+
+  indicator.set_tare(0)
+  expect indicator.displays([300_000]) == [moving(10_000)]
+}

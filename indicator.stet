@@ -1,23 +1,40 @@
-// Takes the filter's counts one at a time, and says what to display.
+// Takes the filter's counts one at a time, says what to display, and issues a ticket for each
+// lorry.
 //
 //   counts -> window -> level -> less the zero -> gross -> less the tare -> net
 
 pub module
 
+// Only the count of tickets is left unproved, and it would take 2^63 lorries to overflow it.
 must only panic explicitly
 
-import ./weighing/scale { Count, Gross, Scale }
+import ./weighing/scale { Count, Scale, Tare }
+import ./weighing/visit { Reading, Visit }
 import ./weighing/window { Window, are_steady, is_mean }
 
 pub type Settings = scale.Settings
 pub type Refusal = scale.Refusal
 
-// A weight is displayed from this far below nought to this far above the capacity.
-const underload_divisions = 20
-const overload_divisions = 9
-
 pub data Weights { gross_kg: Int, net_kg: Int, is_steady: Bool }
 pub type Display = weights(Weights) | sensor_fault | overload | underload
+
+pub type Weighing = visit.Weighing
+pub type Outcome = visit.Outcome
+pub data Ticket { number: Int, outcome: Outcome }
+
+Ticket is Shown {
+  fn text(self) -> Text {
+    outcome = match @outcome {
+      :weighed(weighing) =>
+        "gross {weighing.gross_kg} kg, tare {weighing.tare_kg} kg, net {weighing.net_kg} kg"
+      :sensor_fault => "Sensor fault"
+      :overload => "Overload"
+      :unsettled => "Unsettled"
+    }
+
+    "Ticket {@number}: {outcome}"
+  }
+}
 
 pub type ZeroRefusal = not_steady | out_of_range
 pub type TareRefusal = not_whole_divisions | out_of_range
@@ -44,7 +61,9 @@ pub type Indicator {
   scale: Scale,
   window: Window,
   zero: Count,
-  tare_kg: Int,
+  tare_kg: Tare,
+  visit: Visit?,
+  tickets_issued: Int,
   // This is the latest reading's level, or none if that wasn't steady.
   steady_level: Count?,
   // This is every count so far. Only the proofs keep it.
@@ -54,7 +73,6 @@ pub type Indicator {
   claim (@steady_level is not none) == @is_steady()
   claim if @steady_level is some(level) { is_mean(level, @latest_counts()) }
   claim @is_near_empty(@zero)
-  claim 0 <= @tare_kg <= @scale.capacity_kg
 
 pub spec fn Indicator.latest_counts(self) -> [Int] {
   @counts[max(@counts.size - @scale.window, 0)..]
@@ -78,15 +96,24 @@ pub fn Indicator.new(settings: Settings) -> Indicator fails Refusal {
     window: Window.new(),
     zero: checked.empty_count,
     tare_kg: 0,
+    visit: none,
+    tickets_issued: 0,
     steady_level: none,
     counts: proof_only([]),
   }
 }
 
-// Takes in the filter's next count, and returns what to display.
-pub fn Indicator.push(edit self, count: Int) -> Display {
+// Takes in the filter's next count. Returns what to display, and a ticket if a visit has just
+// ended.
+pub fn Indicator.push(edit self, count: Int) -> (Display, Ticket?) {
   claim @counts == old @counts + [count]
 
+  reading = @measure(count)
+  display = @display(reading)
+  (display, @follow_visit(reading))
+}
+
+fn Indicator.measure(edit self, count: Int) -> Reading {
   @counts = proof_only(@counts + [count])
   latest = Count.of(count) else {
     @window.clear()
@@ -95,14 +122,30 @@ pub fn Indicator.push(edit self, count: Int) -> Display {
   }
 
   @steady_level = @window.add(latest, @scale)
-  gross_kg = @scale.gross(@steady_level else latest, @zero)
-  @display(gross_kg, @steady_level is not none)
+  level = @steady_level else return :moving(@scale.gross(latest, @zero))
+  :steady(@scale.gross(level, @zero))
 }
 
-fn Indicator.display(self, gross_kg: Gross, is_steady: Bool) -> Display {
-  if gross_kg > @scale.capacity_kg + overload_divisions * @scale.division_kg { return :overload }
-  if gross_kg < -underload_divisions * @scale.division_kg { return :underload }
-  :weights(Weights { gross_kg, net_kg: gross_kg - @tare_kg, is_steady })
+fn Indicator.display(self, reading: Reading) -> Display {
+  :moving(gross_kg) | :steady(gross_kg) = reading else return :sensor_fault
+  if @scale.is_overload(gross_kg) { return :overload }
+  if @scale.is_underload(gross_kg) { return :underload }
+  :weights(Weights { gross_kg, net_kg: gross_kg - @tare_kg, is_steady: reading is :steady(_) })
+}
+
+fn Indicator.follow_visit(edit self, reading: Reading) -> Ticket? {
+  if @visit is none and reading.starts_visit(@scale) { @visit = Visit.new() }
+
+  if not reading.ends_visit(@scale) {
+    if edit @visit is some(current) { current.add(reading) }
+    return none
+  }
+
+  ended = try @visit.take()
+  @tickets_issued += 1
+  ticket = Ticket { number: @tickets_issued, outcome: ended.outcome(@tare_kg, @scale) }
+  @tare_kg = 0
+  ticket
 }
 
 // The zero key. It moves the zero to the latest reading's level, for later readings.

@@ -16,8 +16,28 @@ fn steady(kg: Int) -> Display {
   :weights(Weights { gross_kg: kg, net_kg: kg, is_steady: true })
 }
 
+const empty: List<Int> = [200_000, 200_000, 200_000]
+
+// Returns what those counts display, and checks that they issue no ticket.
 fn Indicator.displays(edit self, counts: [Int]) -> List<Display> {
-  counts.map(count => @push(count))
+  counts.map(count => {
+    (display, ticket) = @push(count)
+    expect ticket is none
+    display
+  })
+}
+
+// Returns the ticket that the last of those counts issues, and checks that no other issues one.
+fn Indicator.ticket_after(edit self, runs: [List<Int>]) -> Ticket? {
+  counts = runs.flat_map(run => run)
+  _ = @displays(counts[..counts.size - 1])
+  @push(counts[counts.size - 1]).1
+}
+
+fn thrice(count: Int) -> List<Int> { [count, count, count] }
+
+fn weighed(number: Int, gross_kg: Int, tare_kg: Int, net_kg: Int) -> Ticket {
+  Ticket { number, outcome: :weighed(Weighing { gross_kg, tare_kg, net_kg }) }
 }
 
 test "a first count is rounded, or is out of range, and isn't steady" {
@@ -108,4 +128,77 @@ test "a tare is whole divisions up to the capacity, and a refused one changes no
 
   indicator.set_tare(0)
   expect indicator.displays([300_000]) == [moving(10_000)]
+}
+
+test "two lorries get a ticket each, and the first one's clears the tare" {
+  var indicator = Indicator.new(usual)
+  indicator.set_tare(12_500)
+  expect indicator.displays(empty).last()
+    == :weights(Weights { gross_kg: 0, net_kg: -12_500, is_steady: true })
+
+  first = [thrice(264_000), [650_000], thrice(637_040), [203_000, 300_000], empty]
+  expect indicator.ticket_after(first) == weighed(1, 43_700, 12_500, 31_200)
+  expect indicator.ticket_after([thrice(234_150), empty]) == weighed(2, 3_420, 0, 3_420)
+}
+
+test "a visit that was unsettled, overloaded or faulty gets a ticket with no weight" {
+  var indicator = Indicator.new(usual)
+  expect indicator.ticket_after([thrice(264_000), [637_040], empty])
+    == Ticket { number: 1, outcome: :unsettled }
+  expect indicator.ticket_after([thrice(264_000), thrice(900_000), empty])
+    == Ticket { number: 2, outcome: :overload }
+  expect indicator.ticket_after([thrice(637_040), [1_048_575], empty])
+    == Ticket { number: 3, outcome: :sensor_fault }
+  expect indicator.ticket_after([thrice(600_000), [640_000], empty])
+    == weighed(4, 40_000, 0, 40_000)
+  expect indicator.ticket_after([thrice(600_000), [640_100], empty])
+    == Ticket { number: 5, outcome: :unsettled }
+}
+
+test "a fault outranks an overload, and only a steady overload outranks being unsettled" {
+  var indicator = Indicator.new(usual)
+  expect indicator.ticket_after([thrice(900_000), [0], empty])?.outcome == :sensor_fault
+  expect indicator.ticket_after([thrice(810_000), [1_000_000], empty])?.outcome == :overload
+  expect indicator.ticket_after([[900_000], empty])?.outcome == :unsettled
+  expect indicator.ticket_after([[810_000], thrice(790_000), empty])
+    == weighed(4, 59_000, 0, 59_000)
+}
+
+test "a visit starts at 20 divisions, and a fault before that isn't part of it" {
+  var indicator = Indicator.new(usual)
+  expect indicator.ticket_after([[0], thrice(203_899), empty, [0]]) is none
+  expect indicator.ticket_after([thrice(203_900), [203_000], thrice(203_899)])
+    == weighed(1, 400, 0, 400)
+}
+
+test "a steady underload ends a visit" {
+  var indicator = Indicator.new(usual)
+  expect indicator.ticket_after([thrice(300_000), thrice(100_000)]) == weighed(1, 10_000, 0, 10_000)
+}
+
+test "zeroing during a visit can end it, and the ticket has the gross that was displayed" {
+  var indicator = Indicator.new(usual)
+  expect indicator.displays([210_000; 3]).last() == steady(1_000)
+  indicator.set_zero()
+  indicator.set_tare(1_200)
+  expect indicator.ticket_after([[210_000]]) == weighed(1, 1_000, 1_200, -200)
+}
+
+test "any ticket clears the tare, from the next count on" {
+  var indicator = Indicator.new(usual)
+  indicator.set_tare(1_000)
+  _ = indicator.displays([300_000, 200_000, 200_000])
+  (display, ticket) = indicator.push(200_000)
+  expect display == :weights(Weights { gross_kg: 0, net_kg: -1_000, is_steady: true })
+  expect ticket == Ticket { number: 1, outcome: :unsettled }
+  expect indicator.displays([200_000]) == [steady(0)]
+}
+
+test "a ticket can be printed" {
+  expect "{weighed(1, 43_700, 12_500, 31_200)}"
+    == "Ticket 1: gross 43700 kg, tare 12500 kg, net 31200 kg"
+  (outcome, text) =
+    each((Outcome.sensor_fault, "Sensor fault"), (:overload, "Overload"), (:unsettled, "Unsettled"))
+  ticket = Ticket { number: 2, outcome }
+  expect "{ticket}" == "Ticket 2: {text}"
 }

@@ -18,8 +18,13 @@ pub type WindowSize = Int where min_window <= it <= max_window
 // The zero may be this far from the calibration's empty count, as a share of the capacity.
 const zero_range_percent = 2
 
+// A weight is displayed from this far below nought to this far above the capacity.
+const underload_divisions = 20
+const overload_divisions = 9
+
 pub type Division = Int where 1 <= it <= 100
 pub type Load = Int where 1 <= it <= 100 * max_divisions
+pub type Tare = Int where 0 <= it <= 100 * max_divisions
 
 // A count is never more than a division, so any two are less than max_weight divisions apart.
 pub type Gross = Int where -100 * max_weight <= it <= 100 * max_weight
@@ -138,3 +143,9 @@ pub fn Scale.is_within_a_division(self, lowest: Count, highest: Count) -> Bool {
 pub fn Scale.is_in_zero_range(self, level: Count) -> Bool {
   100 * (level - @empty_count).abs() * @test_load_kg <= zero_range_percent * @capacity_kg * @span
 }
+
+pub fn Scale.is_overload(self, kg: Gross) -> Bool {
+  kg > @capacity_kg + overload_divisions * @division_kg
+}
+
+pub fn Scale.is_underload(self, kg: Gross) -> Bool { kg < -underload_divisions * @division_kg }

@@ -1,0 +1,183 @@
+// Compares the indicator with a slow version that keeps every count, and every gross of a visit.
+
+import random
+import decimator/indicator { Display, Indicator, Outcome, Settings, Ticket, Weighing, Weights }
+
+data Seen { kg: Int, is_steady: Bool }
+
+type Model {
+  settings: Settings,
+  zero: Int,
+  tare_kg: Int = 0,
+  counts: List<Int> = [],
+  // A sensor fault is none. The list is empty between visits.
+  visit: List<Seen?> = [],
+  tickets: List<Ticket> = [],
+}
+
+fn is_fault(count: Int) -> Bool { count == 0 or count == 1_048_575 }
+
+// Returns the whole number nearest to a / b, with halves away from nought.
+fn nearest(a: Int, b: Int) -> Int {
+  a / b + if 2 * (a % b).abs() >= b { a.sign() } else { 0 }
+}
+
+fn span(settings: Settings) -> Int { settings.test_count - settings.empty_count }
+
+fn Model.steady_level(self) -> Int? {
+  last = @counts.last_items(@settings.window).sorted()
+  if last.size < @settings.window or last.any(is_fault) { return none }
+
+  spread = last[last.size - 1] - last[0]
+  if spread * @settings.test_load_kg > @settings.division_kg * span(@settings) { return none }
+  nearest(last.sum(), last.size)
+}
+
+fn Model.is_overload(self, kg: Int) -> Bool {
+  kg > @settings.capacity_kg + 9 * @settings.division_kg
+}
+
+fn Model.push(edit self, count: Int) -> (Display, Ticket?) {
+  @counts.push(count)
+  if is_fault(count) {
+    if not @visit.is_empty() { @visit.push(none) }
+    return (:sensor_fault, none)
+  }
+
+  division = @settings.division_kg
+  level = @steady_level()
+  is_steady = level is not none
+  load = ((level else count) - @zero) * @settings.test_load_kg
+  kg = nearest(load, span(@settings) * division) * division
+  display: Display = if @is_overload(kg) {
+    :overload
+  } else if kg < -20 * division {
+    :underload
+  } else {
+    :weights(Weights { gross_kg: kg, net_kg: kg - @tare_kg, is_steady })
+  }
+
+  if @visit.is_empty() and kg < 20 * division { return (display, none) }
+  if kg >= 20 * division or not is_steady {
+    @visit.push(Seen { kg, is_steady })
+    return (display, none)
+  }
+
+  @tickets.push(Ticket { number: @tickets.size + 1, outcome: @outcome() })
+  @visit = []
+  @tare_kg = 0
+  (display, @tickets.last())
+}
+
+fn Model.outcome(self) -> Outcome {
+  if @visit.any(seen => seen is none) { return :sensor_fault }
+
+  all = @visit.filter_map(seen => seen)
+  steady = all.filter(seen => seen.is_steady).map(seen => seen.kg)
+  if steady.any(kg => @is_overload(kg)) { return :overload }
+
+  gross_kg = steady.max() else return :unsettled
+  if all.any(seen => 10 * (seen.kg - gross_kg) > gross_kg) { return :unsettled }
+  :weighed(Weighing { gross_kg, tare_kg: @tare_kg, net_kg: gross_kg - @tare_kg })
+}
+
+fn Model.set_zero(edit self) -> Bool {
+  level = @steady_level() else return false
+  away = (level - @settings.empty_count).abs() * @settings.test_load_kg
+  if 50 * away > @settings.capacity_kg * span(@settings) { return false }
+  @zero = level
+  true
+}
+
+fn Model.set_tare(edit self, kg: Int) -> Bool {
+  if kg < 0 or kg > @settings.capacity_kg or kg % @settings.division_kg != 0 { return false }
+  @tare_kg = kg
+  true
+}
+
+fn any_settings(edit rng: random.Rng) -> Settings {
+  division_kg = [1, 2, 5, 10, 20, 50, 100][rng.below(7)]
+  capacity_kg = division_kg * [100, 10_000, 100 + rng.below(9_901)][rng.below(3)]
+  test_load_kg = [1, capacity_kg, 1 + rng.below(capacity_kg)][rng.below(3)]
+  empty_count = 1 + rng.below(400_000)
+  least_span = test_load_kg.ceil_div(division_kg)
+  test_count = empty_count + least_span * (1 + rng.below(40)) + rng.below(2)
+  Settings {
+    division_kg,
+    capacity_kg,
+    empty_count,
+    test_count,
+    test_load_kg,
+    window: 2 + rng.below(4),
+  }
+}
+
+// Returns a few counts that lie within about a division, near a load where some rule changes.
+fn any_counts(edit rng: random.Rng, settings: Settings, zero: Int) -> List<Int> {
+  Settings { division_kg, capacity_kg, test_load_kg, .. } = settings
+  loads_kg = [
+    0,
+    0,
+    20 * division_kg,
+    -20 * division_kg,
+    capacity_kg / 50,
+    -capacity_kg / 50,
+    capacity_kg / 2,
+    capacity_kg * 11 / 20,
+    capacity_kg + 9 * division_kg,
+    rng.below(2 * capacity_kg),
+  ]
+  base = [zero, settings.empty_count][rng.below(2)]
+  middle = base + loads_kg[rng.below(loads_kg.size)] * span(settings) / test_load_kg
+  division = division_kg * span(settings) / test_load_kg
+  lowest = middle - rng.below(division + 2)
+  List.filled_by(1 + rng.below(2 * settings.window), _ => {
+    (lowest + rng.below(division + 2)).clamp(0, 1_048_575)
+  })
+}
+
+// Gives both the same counts and keys, and returns the tickets.
+fn compare(seed: Int) -> List<Ticket> {
+  var rng = random.new(seed)
+  settings = any_settings(edit rng)
+  var real = Indicator.new(settings), model = Model { settings, zero: settings.empty_count }
+  for _ in 0..200 {
+    match rng.below(40) {
+      0..=3 => expect ({
+        real.set_zero()
+        true
+      } catch _ {
+        false
+      }) == model.set_zero()
+      4..=7 => {
+        kg = settings.division_kg * (rng.below(200) - 10) + rng.below(2)
+        expect ({
+          real.set_tare(kg)
+          true
+        } catch _ {
+          false
+        }) == model.set_tare(kg)
+      }
+      8 => {
+        fault = [0, 1_048_575][rng.below(2)]
+        expect real.push(fault) == model.push(fault)
+      }
+      else => for count in any_counts(edit rng, settings, model.zero) {
+        expect real.push(count) == model.push(count)
+      }
+    }
+  }
+
+  model.tickets
+}
+
+test "the indicator agrees with the slow version" (seed: Int) { _ = compare(seed) }
+
+test "those comparisons reach every kind of ticket" {
+  outcomes =
+    List.filled_by(20, seed => compare(seed)).flat_map(run => run.map(each => each.outcome))
+  expect outcomes.count(outcome => outcome is :weighed(_)) >= 10
+  for kind in [Outcome.sensor_fault, :overload, :unsettled] {
+    expect outcomes.count(outcome => outcome == kind) >= 10
+  }
+}

@@ -1,55 +1,63 @@
-// Drives three lorries over the simulated weighbridge, and draws what the filter reads.
+// Drives three lorries over the simulated weighbridge, prints their tickets, and draws what the
+// filter reads.
 
 import decimator { Decimator }
+import decimator/indicator { Indicator, Settings, Ticket }
 import decimator/simulator { Lorry, Sensor }
 
 const ratio = 50_000
 const readings_per_second = simulator.bits_per_second / ratio
 
-// A load counts as steady when a second's readings are all this close together.
-const steady_grams = 2_000
+const settings = Settings {
+  division_kg: 20,
+  capacity_kg: 60_000,
+  empty_count: 262_144,
+  test_count: 524_288,
+  test_load_kg: 40_000,
+  window: readings_per_second,
+}
 
 const chart_rows = 8
 const readings_per_column = 6
 
+const lorries: List<(Text, Lorry)> = [
+  ("Box van", Lorry { axles_kg: [1_480, 1_935] }),
+  ("Gravel tipper", Lorry { axles_kg: [6_850, 6_920, 9_140, 9_075] }),
+  ("Timber lorry", Lorry { axles_kg: [6_400, 5_210, 10_330, 7_260, 7_305, 7_190] }),
+]
+
+type Weighbridge { sensor: Sensor, filter: Decimator, indicator: Indicator }
+
 fn main() {
-  var sensor = Sensor.new(seed: 1)
-  var filter = Decimator.new(stages: 4, ratio: ratio)
-
-  for (name, lorry) in [
-    ("Box van", Lorry { axles_kg: [1_480, 1_935] }),
-    ("Gravel tipper", Lorry { axles_kg: [6_850, 6_920, 9_140, 9_075] }),
-    ("Timber lorry", Lorry { axles_kg: [6_400, 5_210, 10_330, 7_260, 7_305, 7_190] }),
-  ] {
-    var readings = List<Int>()
-    sensor.cross(lorry, chunk => {
-      for weight in filter.push(chunk) { readings.push(simulator.to_grams(weight)) }
-    })
-
-    Console.print(ticket(name, lorry, readings))
+  var bridge = Weighbridge.new(settings)
+  for (name, lorry) in lorries {
+    (readings, tickets) = bridge.cross(lorry)
+    Console.print("{name}, really {lorry.grams() / 1000} kg")
+    for ticket in tickets { Console.print("{ticket}") }
     Console.print(chart(readings))
   }
 }
 
-fn ticket(name: Str, lorry: Lorry, readings: [Int]) -> Text {
-  grams = heaviest_steady_load(readings) else return "{name}: the load never settled"
-  "{name}: weighed {kilograms(grams)} kg, really {kilograms(lorry.grams())} kg"
-}
-
-// Returns the mean of the heaviest second in which the readings were steady.
-fn heaviest_steady_load(readings: [Int]) -> Int? {
-  var loads = List<Int>()
-  for end in readings_per_second..=readings.size {
-    second = readings[end - readings_per_second..end].sorted()
-    if second[second.size - 1] - second[0] <= steady_grams {
-      loads.push(second.sum() / second.size)
-    }
+fn Weighbridge.new(chosen: Settings) -> Weighbridge {
+  Weighbridge {
+    sensor: Sensor.new(seed: 1),
+    filter: Decimator.new(stages: 4, ratio: ratio),
+    indicator: Indicator.new(chosen),
   }
-
-  loads.max()
 }
 
-fn kilograms(grams: Int) -> Text { (F64(grams) / 1000.0).to_fixed(1) }
+// Drives a lorry across, and returns the filter's readings in grams, and the indicator's tickets.
+fn Weighbridge.cross(edit self, lorry: Lorry) -> (List<Int>, List<Ticket>) {
+  var readings = List<Int>(), tickets = List<Ticket>()
+  @sensor.cross(lorry, chunk => {
+    for count in @filter.push(chunk) {
+      readings.push(simulator.to_grams(count))
+      if @indicator.push(count) is (_, some(ticket)) { tickets.push(ticket) }
+    }
+  })
+
+  (readings, tickets)
+}
 
 // Draws the readings against time, scaled to the heaviest.
 fn chart(readings: [Int]) -> Text {

@@ -1,14 +1,35 @@
+fn Weighbridge.tickets(edit self, lorry: Lorry) -> List<Text> {
+  @cross(lorry).1.map(ticket => "{ticket}")
+}
+
+const too_heavy = Lorry { axles_kg: [25_000, 25_000, 25_000, 25_000, 25_000, 25_000] }
+
+test "the three lorries get their tickets, and one of 150 tonnes is an overload" {
+  var bridge = Weighbridge.new(settings)
+  expect lorries.map(((_, lorry)) => bridge.tickets(lorry)) == [
+    ["Ticket 1: gross 3420 kg, tare 0 kg, net 3420 kg"],
+    ["Ticket 2: gross 31980 kg, tare 0 kg, net 31980 kg"],
+    ["Ticket 3: gross 43700 kg, tare 0 kg, net 43700 kg"],
+  ]
+  expect bridge.tickets(too_heavy) == ["Ticket 4: Overload"]
+}
+
 test "a lorry that crosses is weighed to within a kilogram" {
-  var sensor = Sensor.new(seed: 1), filter = Decimator.new(4, ratio), readings = List<Int>()
-  sensor.cross(Lorry { axles_kg: [6_000, 11_500] }, chunk => {
-    for weight in filter.push(chunk) { readings.push(simulator.to_grams(weight)) }
+  var bridge = Weighbridge.new(Settings {
+    ..settings,
+    division_kg: 2,
+    capacity_kg: 20_000,
+    test_count: 393_216,
+    test_load_kg: 20_000,
   })
 
-  grams = heaviest_steady_load(readings) else panic("the load never settled")
-  expect (grams - 17_500_000).abs() < 1000
+  expect bridge.tickets(Lorry { axles_kg: [6_000, 11_500] })
+    == ["Ticket 1: gross 17500 kg, tare 0 kg, net 17500 kg"]
 }
 
 test "a load that keeps moving gets no weight on its ticket" {
-  readings = List.filled_by(100, at => at * 1000)
-  expect ticket("Van", Lorry { axles_kg: [1] }, readings) == "Van: the load never settled"
+  var display = Indicator.new(settings)
+  counts = List.filled_by(100, at => 300_000 + 7 * at) + List.filled(20, 262_144)
+  expect counts.filter_map(count => display.push(count).1)
+    == [Ticket { number: 1, outcome: :unsettled }]
 }

@@ -9,7 +9,7 @@ pub module
 must only panic explicitly
 
 import ./weighing/scale { Count, Scale, Tare }
-import ./weighing/visit { Reading, Visit }
+import ./weighing/visit { Reading, Visit, is_outcome }
 import ./weighing/window { Window, are_steady, is_mean }
 
 pub type Settings = scale.Settings
@@ -73,22 +73,67 @@ pub type Indicator {
   claim (@steady_level is not none) == @is_steady()
   claim if @steady_level is some(level) { is_mean(level, @latest_counts()) }
   claim @is_near_empty(@zero)
+  claim if @visit is some(current) { current.readings.size > 0 }
 
-pub spec fn Indicator.latest_counts(self) -> [Int] {
-  @counts[max(@counts.size - @scale.window, 0)..]
-}
+spec fn Indicator.latest_counts(self) -> [Int] { @counts[max(@counts.size - @scale.window, 0)..] }
 
-pub spec fn Indicator.is_steady(self) -> Bool { are_steady(@latest_counts(), @scale) }
+spec fn Indicator.is_steady(self) -> Bool { are_steady(@latest_counts(), @scale) }
 
 // Says that a level is within a fiftieth of the capacity of the calibration's empty count.
-pub spec fn Indicator.is_near_empty(self, level: Int) -> Bool {
+spec fn Indicator.is_near_empty(self, level: Int) -> Bool {
   50 * (level - @scale.empty_count).abs() * @scale.test_load_kg <= @scale.capacity_kg * @scale.span
+}
+
+// Returns the reading for the latest count.
+spec fn Indicator.reading(self, count: Int) -> Reading {
+  if not (0 < count < 1_048_575) { return :sensor_fault }
+  if @steady_level is some(level) { return :steady(@scale.gross(level, @zero)) }
+  :moving(@scale.gross(count, @zero))
+}
+
+// Says that a reading is displayed as it should be.
+spec fn Indicator.shows(self, reading: Reading, display: Display) -> Bool {
+  :moving(kg) | :steady(kg) = reading else return display is :sensor_fault
+  if kg > @scale.capacity_kg + 9 * @scale.division_kg { return display is :overload }
+  if kg < -20 * @scale.division_kg { return display is :underload }
+
+  display is :weights(shown)
+    and shown.gross_kg == kg
+    and shown.net_kg == kg - @tare_kg
+    and shown.is_steady == (reading is :steady(_))
+}
+
+// Returns the readings of the visit so far. There are none between visits.
+spec fn Indicator.visit_readings(self) -> [Reading] {
+  if @visit is some(current) { current.readings } else { [] }
+}
+
+// Says what a reading does to the visit, the tare and the tickets, given how they were before.
+spec fn Indicator.has_followed(self, reading: Reading, issued: Ticket?, before: Indicator) -> Bool {
+  seen = before.visit_readings()
+  least_kg = 20 * @scale.division_kg
+  if seen.size > 0 and reading is :steady(kg) and kg < least_kg {
+    return issued is some(ticket)
+      and ticket.number == before.tickets_issued + 1
+      and is_outcome(ticket.outcome, seen, before.tare_kg, @scale)
+      and @tickets_issued == ticket.number
+      and @tare_kg == 0
+      and @visit_readings() == []
+  }
+
+  is_visit = seen.size > 0 or (reading is :moving(kg) | :steady(kg) and kg >= least_kg)
+  issued is none
+    and @tickets_issued == before.tickets_issued
+    and @tare_kg == before.tare_kg
+    and @visit_readings() == if is_visit { seen + [reading] } else { [] }
 }
 
 pub fn Indicator.new(settings: Settings) -> Indicator fails Refusal {
   claim succeeds == settings.are_valid()
   claim if succeeds { result.scale.has_settings(settings) and result.counts == [] }
   claim if succeeds { result.zero == settings.empty_count and result.tare_kg == 0 }
+  claim if succeeds { result.visit_readings() == [] and result.tickets_issued == 0 }
+  claim never allocates
 
   checked = Scale.new(settings)
   Indicator {
@@ -106,7 +151,20 @@ pub fn Indicator.new(settings: Settings) -> Indicator fails Refusal {
 // Takes in the filter's next count. Returns what to display, and a ticket if a visit has just
 // ended.
 pub fn Indicator.push(edit self, count: Int) -> (Display, Ticket?) {
-  claim @counts == old @counts + [count]
+  claim @counts == old @counts + [count], @scale == old @scale, @zero == old @zero
+  claim (old self).shows(@reading(count), result.0)
+  claim @has_followed(@reading(count), result.1, old self)
+
+  // Wherever the zero is, the gross is within 2% of the capacity of what the calibration makes of
+  // the level, give or take the half division of rounding.
+  claim if result.0 is :weights(shown) {
+    load = ((@steady_level else count) - @scale.empty_count) * @scale.test_load_kg
+    100 * (load - shown.gross_kg * @scale.span).abs()
+      <= (2 * @scale.capacity_kg + 50 * @scale.division_kg) * @scale.span
+  }
+
+  claim never allocates
+  claim terminates
 
   reading = @measure(count)
   display = @display(reading)
@@ -153,6 +211,7 @@ pub fn Indicator.set_zero(edit self) fails ZeroRefusal {
   claim succeeds == (old @steady_level is some(level) and @is_near_empty(level))
   claim if succeeds { @steady_level == @zero } else { @zero == old @zero }
   claim identical(self, Indicator { ..old self, zero: @zero })
+  claim never allocates
 
   level = @steady_level else fail :not_steady
   if not @scale.is_in_zero_range(level) { fail :out_of_range }
@@ -164,6 +223,7 @@ pub fn Indicator.set_tare(edit self, kg: Int) fails TareRefusal {
   claim succeeds == (0 <= kg <= @scale.capacity_kg and kg % @scale.division_kg == 0)
   claim @tare_kg == if succeeds { kg } else { old @tare_kg }
   claim identical(self, Indicator { ..old self, tare_kg: @tare_kg })
+  claim never allocates
 
   if kg < 0 or kg > @scale.capacity_kg { fail :out_of_range }
   if kg % @scale.division_kg != 0 { fail :not_whole_divisions }

@@ -21,15 +21,74 @@ pub fn Reading.ends_visit(self, scale: Scale) -> Bool {
   self is :steady(kg) and kg < visit_divisions * scale.division_kg
 }
 
-// A visit starts above nought, so its first gross always replaces the 0 here.
-pub type Visit { had_fault: Bool, heaviest_kg: Gross, heaviest_steady_kg: Gross? }
+pub type Visit {
+  had_fault: Bool,
+  // A visit starts above nought, so this can start at 0.
+  heaviest_kg: Gross,
+  heaviest_steady_kg: Gross?,
+  // Only the proofs keep these.
+  pub readonly readings: ProofOnly<List<Reading>>,
+}
+  claim @had_fault == @readings.has(:sensor_fault)
+  claim every reading in @readings { not reading.exceeds(10 * @heaviest_kg) }
+  claim @heaviest_kg == 0
+    or @readings.has(:moving(@heaviest_kg))
+    or @readings.has(:steady(@heaviest_kg))
+  claim match @heaviest_steady_kg {
+    some(kg) => kg > 0 and is_heaviest_steady(kg, @readings)
+    none => every reading in @readings { reading is not :steady(_) }
+  }
+
+// Says that it has a gross of more than that many tenths of a kilogram.
+pub spec fn Reading.exceeds(self, tenths: Int) -> Bool {
+  self is :moving(kg) | :steady(kg) and 10 * kg > tenths
+}
+
+pub spec fn is_heaviest_steady(kg: Int, readings: [Reading]) -> Bool {
+  (any reading in readings { reading is :steady(each) and each == kg })
+    and every reading in readings {
+      if reading is :steady(each) { each <= kg }
+    }
+}
+
+// Says that the outcome is the first that applies to a visit with those readings.
+pub spec fn is_outcome(outcome: Outcome, readings: [Reading], tare_kg: Int, scale: Scale) -> Bool {
+  limit_kg = scale.capacity_kg + 9 * scale.division_kg
+  if readings.has(:sensor_fault) { return outcome is :sensor_fault }
+  if any reading in readings { reading is :steady(kg) and kg > limit_kg } {
+    return outcome is :overload
+  }
+
+  match outcome {
+    :weighed(weighing) => is_heaviest_steady(weighing.gross_kg, readings)
+      and is_settled(weighing.gross_kg, readings)
+      and weighing.tare_kg == tare_kg
+      and weighing.net_kg == weighing.gross_kg - tare_kg
+    :unsettled => every reading in readings {
+      if reading is :steady(kg) { not is_settled(kg, readings) }
+    }
+    :sensor_fault | :overload => false
+  }
+}
+
+// Says that no gross is more than a tenth above this one.
+pub spec fn is_settled(kg: Int, readings: [Reading]) -> Bool {
+  every reading in readings { not reading.exceeds(11 * kg) }
+}
 
 pub fn Visit.new() -> Visit {
-  Visit { had_fault: false, heaviest_kg: 0, heaviest_steady_kg: none }
+  claim result.readings == []
+
+  Visit { had_fault: false, heaviest_kg: 0, heaviest_steady_kg: none, readings: proof_only([]) }
 }
 
 // Takes in each reading from the one that starts the visit, but not the one that ends it.
 pub fn Visit.add(edit self, reading: Reading) {
+  require if reading is :steady(kg) { kg > 0 }
+
+  claim @readings == old @readings + [reading]
+
+  @readings = proof_only(@readings + [reading])
   match reading {
     :sensor_fault => @had_fault = true
     :moving(kg) => @heaviest_kg = max(@heaviest_kg, kg)
@@ -41,6 +100,8 @@ pub fn Visit.add(edit self, reading: Reading) {
 }
 
 pub fn Visit.outcome(self, tare_kg: Tare, scale: Scale) -> Outcome {
+  claim is_outcome(result, @readings, tare_kg, scale)
+
   if @had_fault { return :sensor_fault }
 
   gross_kg = @heaviest_steady_kg else return :unsettled

@@ -8,6 +8,8 @@ pub module
 // Only the count of tickets is left unproved, and it would take 2^63 lorries to overflow it.
 must only panic explicitly
 
+part weighing/proofs
+
 import ./weighing/scale { Count, Scale, Tare }
 import ./weighing/visit { Reading, Visit, is_outcome }
 import ./weighing/window { Window, are_steady, is_mean }

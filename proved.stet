@@ -5,6 +5,7 @@ import ./filter/model {
   Bits, ago, bits_of, latest_weight, moving_sum, period_weights, weight_of, weights,
 }
 import ./filter/proofs/spreads
+import ./indicator { Indicator }
 
 // However a stream is cut into chunks, the real filter gives the slow version's weights for the
 // whole of it. The rules below are about those weights.
@@ -37,6 +38,8 @@ pub fn pushing_bits_ends_off_the_heap(edit filter: Decimator, bytes: [u8], start
 
 // A Plain value owns no memory, so this only compiles while a filter has nothing that could grow.
 pub fn the_state_has_a_fixed_size(filter: Decimator) { require_plain(filter) }
+
+pub fn the_indicator_has_a_fixed_size(indicator: Indicator) { require_plain(indicator) }
 
 fn require_plain<T: Plain>(_value: T) {}
 

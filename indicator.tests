@@ -202,3 +202,9 @@ test "a ticket can be printed" {
   ticket = Ticket { number: 2, outcome }
   expect "{ticket}" == "Ticket 2: {text}"
 }
+
+test "lorries with no steady empty deck between them share a ticket, for the heavier" {
+  var indicator = Indicator.new(usual)
+  expect indicator.ticket_after([thrice(600_000), [200_000, 200_000], thrice(300_000), empty])
+    == weighed(1, 40_000, 0, 40_000)
+}

@@ -33,3 +33,8 @@ test "a load that keeps moving gets no weight on its ticket" {
   expect counts.filter_map(count => display.push(count).1)
     == [Ticket { number: 1, outcome: :unsettled }]
 }
+
+test "a capacity as high as the sensor's saturation hides an overload, as the README warns" {
+  var bridge = Weighbridge.new(Settings { ..settings, capacity_kg: 100_000 })
+  expect bridge.tickets(too_heavy) == ["Ticket 1: gross 100000 kg, tare 0 kg, net 100000 kg"]
+}

@@ -46,6 +46,46 @@ fn main() {
 |-|-|-|-|-|-|-|
 | Largest ratio | any | 4,294,967,295 | 2,642,245 | 65,535 | 7,131 | 1,625 |
 
+## Weighing a lorry
+
+The indicator takes the filter's counts one at a time. This goes all the way from bits to a ticket:
+
+```stet
+import weighbridge/decimator { Decimator }
+import weighbridge/decimator/indicator { Indicator, Settings }
+import weighbridge/decimator/simulator { Lorry, Sensor }
+
+fn main() {
+  var sensor = Sensor.new(seed: 1)
+  var filter = Decimator.new(stages: 4, ratio: 50_000)
+  var indicator = Indicator.new(Settings {
+    division_kg: 20,
+    capacity_kg: 60_000,
+    empty_count: 262_144,
+    test_count: 524_288,
+    test_load_kg: 40_000,
+    window: 20,
+  })
+
+  indicator.set_tare(12_500)
+  sensor.cross(Lorry { axles_kg: [6_850, 6_920, 9_140, 9_075] }, bits => {
+    for count in filter.push(bits) {
+      (display, issued) = indicator.push(count)
+      match display {
+        :weights(shown) => Console.print("{shown.net_kg} kg net, steady: {shown.is_steady}")
+        :sensor_fault | :overload | :underload => Console.print("{display}")
+      }
+
+      if issued is some(ticket) { Console.print("{ticket}") }
+    }
+  })
+}
+```
+
+It prints each display, and once the deck is empty and steady again:
+
+    Ticket 1: gross 31980 kg, tare 12500 kg, net 19480 kg
+
 ## The demo
 
     stet build demo/main.stet -o tmp/demo && tmp/demo

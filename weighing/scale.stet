@@ -2,7 +2,7 @@
 
 must not panic
 
-import /decimator { max_weight }
+import ../decimator { max_weight }
 
 // A count from a sensor that's working. One at either end of the filter's scale is a fault.
 pub type Count = Int where 0 < it < max_weight

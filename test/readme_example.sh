@@ -1,0 +1,14 @@
+#!/bin/sh
+# Runs the README's second example in a project that adds this package, as an instrument maker would.
+set -e
+package=$(pwd)
+folder=$(mktemp -d)
+trap 'rm -rf "$folder"' EXIT
+cd "$folder"
+
+cp "$package/package.stet" .
+stet add "$package" weighbridge/decimator
+awk '/^```/ { fences++; next } fences == 3' "$package/README.md" > main.stet
+stet run main.stet > printed
+
+test "$(grep Ticket printed)" = "Ticket 1: gross 31980 kg, tare 12500 kg, net 19480 kg"

@@ -4,7 +4,7 @@
 - Which tare does the count that ends a visit display? The ticket is issued and then the tare is
   cleared, so that count's net still uses the lorry's tare, and the next count's doesn't.
 - Is the 2% that zeroing may hide measured before rounding? It is here, as the zero key's own limit
-  is. So where 2% of the capacity isn't whole divisions, the display can drop by the next whole one.
+  is. So with rounding, zeroing can lower the display by up to one division more than 2%.
 - Should a tare above the gross spoil a ticket? It doesn't, and the ticket's net is negative.
 
 ## Rules that must always hold
@@ -33,7 +33,7 @@
 - The simulated sensor gives a density of 1/4 for an empty deck and 3/4 at 80 tonnes. It saturates
   below -20 and above 100 tonnes, and a seed always repeats its stream.
 - A weight that stops at the end of the scale has no flag of its own, so the indicator takes it for
-  a sensor fault. So it does any number below 0 or above 1,048,575, which no filter gives.
+  a sensor fault. The same goes for a number below 0 or above 1,048,575, which no filter gives.
 - Coarse filter settings are accepted, and their weights use the same scale.
 - An overload or an underload still has a gross, and can be steady. So an overload starts a visit,
   a steady underload ends one, and the zero key can take a steady underload that's in its range.

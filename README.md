@@ -2,8 +2,8 @@
 
 A Stet package that turns a weighbridge sensor's fast stream of single bits into a slow, steady
 series of twenty-bit weights. It's a cascaded integrator-comb (CIC) filter with a three-tap droop
-correction. It uses only integers and a fixed state of about 1.2 KB. A simulated sensor and lorries
-come with it.
+correction. It uses only integers and a fixed state of about 1.2 KB. An indicator turns those
+weights into a display, and one ticket for each lorry. A simulated sensor and lorries come with it.
 
 ## Using it
 
@@ -34,7 +34,7 @@ fn main() {
 | `push_bits(bytes, start, end, on_weight)` | Takes in bits `start..end`, and passes each weight to a closure. It needs no heap. The range must lie within `bytes`, or it panics. |
 
 - **Bits** are packed eight to a byte, highest bit first.
-- **A weight** is the density of ones, from 0 to 1,048,575. Taring and calibration are yours.
+- **A weight** is the density of ones, from 0 to 1,048,575. The indicator calls it a count.
 - **The first weight** comes after `(stages + 2) * ratio` bits, when the filter is full. After that
   there's one for every `ratio` bits.
 - **The taps** for n stages are `[-n, 24 + 2n, -n] / 24`. At a ratio of 3 or more, they keep a sway
@@ -86,13 +86,83 @@ It prints each display, and once the deck is empty and steady again:
 
     Ticket 1: gross 31980 kg, tare 12500 kg, net 19480 kg
 
+| Call | What it does |
+|-|-|
+| `Indicator.new(settings)` | Makes an indicator, or fails with a `Refusal`. It uses only integers and a fixed state of about 8 KB. |
+| `push(count)` | Returns what to display, and a ticket if a visit has just ended. |
+| `set_zero()` | Moves the zero to the latest level, for later readings. It fails with a `ZeroRefusal` unless that reading was steady, and within 2% of the capacity of the calibration's empty count. |
+| `set_tare(kg)` | Enters a tare. It fails with a `TareRefusal` unless that's whole divisions, from 0 to the capacity. |
+
+A refusal prints as its reason, and a refused zero or tare changes nothing.
+
+| Setting | It must be |
+|-|-|
+| `division_kg` | 1, 2, 5, 10, 20, 50 or 100 |
+| `capacity_kg` | 100 to 10,000 whole divisions |
+| `empty_count`, `test_count` | From 1 to 1,048,574, with the test count high enough that a division spans at least one count |
+| `test_load_kg` | From 1 to the capacity |
+| `window` | 2 to 1,000 counts |
+
+- **A reading is steady** when the last window of counts is full, holds no sensor fault, and spans
+  at most one division. Its level is then their mean, to the nearest count, halves up. Otherwise its
+  level is the latest count.
+- **The gross** is the level less the zero, in kilograms, rounded once to the nearest division,
+  halves away from nought. The net is the gross less the tare.
+- **No weight is displayed** for a sensor fault (a count of 0 or 1,048,575), an overload (a gross
+  above the capacity plus 9 divisions) or an underload (below minus 20 divisions).
+- **A visit** starts at a gross of 20 divisions or more, and ends at the next steady gross below
+  that. Its end issues one ticket, numbered from 1, and then clears the tare. The ticket is the
+  first of these that applies:
+  1. "Sensor fault", if the visit had one.
+  2. "Overload", if it had a steady overload.
+  3. "Unsettled", if it had no steady gross before its end, or any gross more than a tenth above its
+     heaviest steady one. The lorry may have stood only partly on.
+  4. The heaviest steady gross, the tare now in force, and the net.
+
+### Choosing the window
+
+A window lasts `window * ratio` bits. Start with about a second, which is 20 counts in the example.
+
+- **Make it longer than a whole bounce** of a lorry on its springs. Otherwise the top of a bounce
+  looks steady, and the ticket takes it. The demo's lorries bounce every 0.55 s, and a window of
+  0.1 s puts 32,320 kg on the ticket of one that weighs 31,985.
+- **Make it shorter than the time that a lorry stands still,** and than the time that the deck lies
+  still between lorries. With a window of 4 s, the demo's three lorries get only two tickets.
+
+### Choosing a fine enough filter
+
+The indicator can't tell that a filter is too coarse. If a still load's counts wander by more than a
+division, it's never steady, and lorries get "Unsettled" or no ticket at all. So watch the counts
+under several still loads, and raise the ratio or the stages until they stay within a quarter of a
+division, both of each other and of the true load. Also keep the ratio high enough that 1,000 counts
+cover the window that you need.
+
+This is what the simulated sensor gives, with its usual noise, for loads up to 60 tonnes:
+
+| Stages | Ratio | A still load wanders by up to | For a division of 20 kg |
+|-|-|-|-|
+| 4 | 50,000 | 0.8 kg | Fine |
+| 4 | 10,000 | 1.8 kg | Fine |
+| 4 | 1,000 | 6.3 kg | Marginal |
+| 4 | 64 | 51 kg | Too coarse: the demo's lorries get no tickets |
+| 1 | 1,000 | 550 kg | Too coarse |
+
+### Limits
+
+- **The capacity must lie well below where the sensor saturates.** A saturated sensor looks like a
+  steady load. The simulated one stops at 100 tonnes, so with a capacity of 100 tonnes, a lorry of
+  150 gets a ticket for 100. Leave room for the 9 divisions, the 2% of zeroing, and the bounce.
+- **Lorries with no steady empty deck between them share a ticket.** It has the heaviest steady
+  gross of them all, which is their sum if they stood on the deck together.
+
 ## The demo
 
     stet build demo/main.stet -o tmp/demo && tmp/demo
 
-The demo drives three lorries over the deck, and draws their readings:
+The demo drives three lorries over the deck, prints the indicator's tickets, and draws the readings:
 
-    Gravel tipper: weighed 31985.1 kg, really 31985.0 kg
+    Gravel tipper, really 31985 kg
+    Ticket 2: gross 31980 kg, tare 0 kg, net 31980 kg
       │                ▆█▇█▇▇▇▇▇▇▇▇▇▇▇▇▇▇▇▇▇▇▇▇▇▇▇▇▇
       │                █████████████████████████████▆▂▁
       │              ▅▆████████████████████████████████
@@ -135,10 +205,25 @@ The integrators are linear, even as they wrap, so they can take in many bits at 
 | A larger multiple of 8 | long_periods | Up to 512 bytes at a time |
 | Any other | any_ratio | 64 bits at a time from tables, or up to 512 bytes if there are enough |
 
-Each loop is compiled for each number of stages and kind of processor. That adds about 3.5 MB to a
-program, of which little is ever loaded, and about ten seconds to its first build. A program's first
-`stet prove` or release takes two to three minutes on four cores, since Stet proves much of the
-package again for it. Later ones use the cache.
+The indicator looks through its whole window for each count. That takes about 0.1 µs with a window
+of 20, and 0.4 µs with 1,000.
+
+### What it costs to build
+
+Each loop is compiled for each number of stages and kind of processor. That adds about 3.8 MB to a
+program, of which little is ever loaded, and it makes the first build slow. **Allow two to three
+minutes for it.** It has taken from 40 to 140 seconds on four cores, depending on the machine. These
+times are for the example above, on the quicker machine, each starting with an empty cache:
+
+| Command | On four cores | Processor time |
+|-|-|-|
+| `stet build` (a program without the package takes 6 s) | 40 s | 135 s |
+| `stet build --dev` | 8 s | 24 s |
+| `stet prove`, which proves much of the package again | 2 minutes | 7 minutes |
+| `stet release` | 2 minutes | 8 minutes |
+
+A program that says `must not panic` took three and a half minutes to prove. Later commands use the
+cache, so a build after a small edit takes under a second.
 
 ## What's proved, and what's tested
 
@@ -169,6 +254,19 @@ Proved for every setting, every stream of any length, and all four loops:
 Proved of the simulated sensor: whatever loads came before, `sample` never panics, and its ones are
 the load's share of its bits, give or take the noise and another 70 ones.
 
+Proved of the indicator (indicator.stet and weighing/), for all settings, counts and keys:
+- Settings, zeros and tares are accepted exactly when the rules above say, and a refused key changes
+  nothing. Which reason a refusal gives is only tested.
+- Each count's steadiness, level and display follow those rules.
+- **Every visit that ends gets exactly one ticket,** and nothing else issues one. It has the next
+  number, is the first of the four that applies, and clears the tare.
+- **A ticket's gross was displayed as steady during that visit.**
+- **Zeroing never hides more than 2% of the capacity,** however often it's done. A displayed gross
+  is within that of the calibration's own weight, give or take half a division of rounding.
+- Its state can't grow, and it never allocates. No count or key makes it panic, except that the
+  ticket number would overflow after 2^63 tickets. Because of that, a program that says
+  `must not panic` can't call the indicator's `push`.
+
 The proofs rely on the large tables of spreads and their digits, and each build checks every entry
 against its formula. The proofs are about the source, and not the machine code that's made from it.
 
@@ -181,8 +279,11 @@ Only tested:
   ones as full at its largest ratios.
 - In an optimized build, each loop gets through 300 million bits in under five seconds, at one or
   two settings. The times under Speed were measured by hand.
+- The indicator matches a slow version on random settings, counts and keys (tests/).
+- Simulated lorries get the right tickets from the bits, and a ticket prints as shown above. The
+  figures for choosing a window and a filter, and the build times, were measured by hand.
 - `hand_over` calls your closure, and nothing else does.
 - The flat passband (at a ratio of 1,600), and the rest of the simulator, such as how finely its
   loads can be read.
-- A program that uses the filter, without the simulator, can prove that it doesn't panic. That's
-  slow/caller_proofs.sh, which takes minutes, so run it by hand after changing a claim or a guard.
+- A program that uses only the filter can prove that it doesn't panic. That's slow/caller_proofs.sh,
+  which takes minutes, so run it by hand after changing a claim or a guard.

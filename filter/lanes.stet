@@ -181,8 +181,6 @@ pub inline fn Cascade.comb(
 
   prove every k in 1..count + 1 {
     ago(periods.through(k), periods.size) == periods.through(k - 1)
-  } by {
-    periods.follow_on(count, k - 1)
   }
 
   middle = delayed(sums, count, edit @recent_sums[1])

@@ -147,13 +147,14 @@ simd fn Cascade.run_stages<n>(edit self, bytes: [u8], edit weights: [Weight]) ->
   spec ratio = @settings.ratio
   var at: Size = 0, count: Size = 0
   while at < bytes.size {
-    invariant count <= weights.size
     invariant bytes.size - at < @bytes_until_sum + (weights.size - count) * @period_size
     invariant at <= bytes.size,
       @integrators.bits == old @integrators.bits + bits_of(bytes)[..8 * at]
 
     // The cascade's own claims hold between runs too.
     invariant @combs.keep_up_with(@integrators, @settings)
+
+    // The countdown runs out just where the slow version's period ends.
     invariant 8 * @bytes_until_sum == ratio - @integrators.bits.size % ratio
     invariant completes(old @integrators.bits, @integrators.bits, weights[..count], n, ratio)
     decreases bytes.size - at

@@ -187,6 +187,8 @@ simd fn Cascade.run_periods<n, block_count>(
   loop {
     invariant at == (count + 1) * size, at <= bytes.size
     invariant holds(next, n, bits_of(bytes[at - size..at]))
+
+    // Each pass starts between two periods, with the combs up to date.
     invariant @combs.keep_up_with(@integrators, @settings),
       @integrators.bits.size % @settings.ratio == 0
     invariant count <= weights.size,

@@ -36,7 +36,6 @@ pub inline fn effect<n>(bytes: [u8]) -> Registers {
   // The blocks line up with the run's end. The first gets zeros in front, which have no effect.
   var blocks_after = (bytes.size - 1) >> 6
   var block = blocks.join([0; 64], blocks.load(bytes), 64 * (blocks_after + 1) - bytes.size)
-  proof nothing_is_summed(sums, bytes, blocks_after)
   loop {
     invariant is_block_of(block, bytes, blocks_after),
       are_summed(sums, bytes, blocks_after, [0, 0, 0])

@@ -259,7 +259,6 @@ simd fn Filter.run_wide<n, scale>(edit self, bytes: [u8], edit weights: [Weight]
   }
 
   @taken = proof_only(chunk.through(count))
-  proof chunk.has_whole_periods(count)
   cascade.save(edit @saved, @taken, proof_only(chunk.ratio))
   proof chunk.ends(old self, self, bytes, weights[..count])
   count

@@ -17,6 +17,8 @@ fn tickets_repeat_the_display(settings: Settings, actions: [Action]) -> List<Iss
   var indicator = Indicator.new(settings), issues = List<Issue>(), displays = List<Display>()
   for action in actions {
     invariant indicator.scale.has_settings(settings), indicator.tickets_issued == issues.size
+
+    // The tickets so far are honest, and any gross that the next could take has been displayed.
     invariant every at, issue in issues { is_honest(issue, at + 1, settings) }
     invariant every reading in indicator.visit_readings() {
       if reading is :steady(kg) and kg <= settings.capacity_kg + 9 * settings.division_kg {

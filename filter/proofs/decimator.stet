@@ -34,6 +34,4 @@ spec fn Filter.has_whole_bytes(self) -> Bool {
 proof fn Filter.held_bits_complete_nothing(self, held: Bits) {
   require held.is_empty() or held.size < 8 and @has_whole_bytes()
   claim completes(@bits(), @bits() + held, [], @settings().stages, @settings().ratio)
-
-  periods.more_bits_arrive(@bits(), held, @settings().stages, @settings().ratio)
 }

@@ -47,12 +47,6 @@ spec fn summed(run: [u8], blocks_after: Int, stage: Int, digit: Int, distances: 
     + products(run, if distances > 5 { start + 64 } else { start }, stage, 5, digit)
 }
 
-proof fn nothing_is_summed(sums: [DigitSums], run: [u8], blocks_after: Int) {
-  require block_start(run, blocks_after) <= 0,
-    every row in sums { row == [[[0; 16]; 2]; max_digits] }
-  claim are_summed(sums, run, blocks_after, [0, 0, 0])
-}
-
 proof fn a_digit_is_summed(
   before: [DigitSums],
   after: [DigitSums],

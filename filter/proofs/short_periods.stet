@@ -85,11 +85,6 @@ proof fn Chunk.has_its_periods(self, done: Int, count: Int) {
   }
 }
 
-proof fn Chunk.has_whole_periods(self, count: Int) {
-  require @ratio is 64 | 128 | 256, @taken.size % @ratio == 0, count == 8 * @bytes.size / @ratio
-  claim @through(count).size % @ratio == 0
-}
-
 proof fn Chunk.ends(self, before: Filter, after: Filter, bytes: [u8], weights: [Int]) {
   require @taken == before.taken, @bytes == before.waiting() + bytes, after.chosen == before.chosen
   require @stages == before.chosen.stages, @ratio == before.chosen.ratio
@@ -159,7 +154,6 @@ proof fn wide_sums_give_weights<n, gain_bits>(
   } by {
     sums_of_a_period(steps, count, k, n)
     correction.the_correction_is_the_models([oldest[k], middle[k], newest[k]], n, 1 << gain_bits)
-    prove middle[k] == exact.combed(steps.through(k), n, n, steps.size)
   }
 }
 

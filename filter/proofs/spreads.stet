@@ -68,10 +68,6 @@ pub proof fn zeros_have_no_effect(bits: Bits, stage: Int) {
 pub proof fn leading_zeros_have_no_effect(count: Int, bits: Bits, stage: Int) {
   require stage < 6
   claim effect(zeros(count) + bits, stage) == effect(bits, stage)
-
-  prove every earlier in stage - 5..stage + 1 { effect(zeros(count), earlier) == 0 } by {
-    zeros_have_no_effect(zeros(count), earlier)
-  }
 }
 
 pub proof fn ones_have_the_most_effect(bits: Bits, count: Int, stage: Int) {

@@ -287,3 +287,5 @@ Only tested:
   loads can be read.
 - A program that uses only the filter can prove that it doesn't panic. That's slow/caller_proofs.sh,
   which takes minutes, so run it by hand after changing a claim or a guard.
+- The example under "Weighing a lorry" prints that ticket in a project that adds this package.
+  That's slow/readme_example.sh, so run it by hand after changing the example or an import.

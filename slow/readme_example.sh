@@ -1,5 +1,6 @@
 #!/bin/sh
 # Runs the README's second example in a project that adds this package, as an instrument maker would.
+# Run it from the project's top. With an empty cache, `stet add` takes over two minutes.
 set -e
 package=$(pwd)
 folder=$(mktemp -d)

@@ -7,7 +7,8 @@ weights into a display, and one ticket for each lorry. A simulated sensor and lo
 
 ## Using it
 
-Add it to your project with `stet add PATH/TO/THIS/FOLDER weighbridge/decimator`.
+Add it to your project with `stet add PATH/TO/THIS/FOLDER weighbridge/decimator`. That and the
+first build take [about three minutes](#what-it-costs-to-build).
 
 ```stet
 import weighbridge/decimator { Decimator }
@@ -211,12 +212,14 @@ of 20, and 0.4 µs with 1,000.
 ### What it costs to build
 
 Each loop is compiled for each number of stages and kind of processor. That adds about 3.8 MB to a
-program, of which little is ever loaded, and it makes the first build slow. **Allow two to three
-minutes for it.** It has taken from 40 to 140 seconds on four cores, depending on the machine. These
-times are for the example above, on the quicker machine, each starting with an empty cache:
+program, of which little is ever loaded, and it makes the first build slow. **Allow about three
+minutes on four cores to add the package and build with it.** For the example above, `stet add` took
+140 seconds, and the first `stet build` after it another 22. On another machine, a first build took
+140 seconds. Each of these times starts with an empty cache:
 
 | Command | On four cores | Processor time |
 |-|-|-|
+| `stet add` | 140 s | 9 minutes |
 | `stet build` (a program without the package takes 6 s) | 40 s | 135 s |
 | `stet build --dev` | 8 s | 24 s |
 | `stet prove`, which proves much of the package again | 2 minutes | 7 minutes |

@@ -1,11 +1,10 @@
 # Notes
 
 ## Open questions
-- Which tare does the count that ends a visit display? The ticket is issued and then the tare is
-  cleared, so that count's net still uses the lorry's tare, and the next count's doesn't.
-- Is the 2% that zeroing may hide measured before rounding? It is here, as the zero key's own limit
-  is. So with rounding, zeroing can lower the display by up to one division more than 2%.
-- Should a tare above the gross spoil a ticket? It doesn't, and the ticket's net is negative.
+- May zero tracking go past 2% of the capacity? The ticket gives it no limit, but rule 9 does, and
+  without one a slow enough load of any size would be hidden. So tracking shares the zero key's 2%.
+  At 60 tonnes that's 1,200 kg, or 22 mm of rain on an 18 by 3 metre deck. Any more shows on the
+  display and the tickets, and tickets stop at about 29 mm, until the deck is cleared.
 
 ## Rules that must always hold
 1. Every weight is exactly what the slow version gives, with moving sums too wide to overflow,
@@ -22,8 +21,12 @@
    before.
 8. Every visit that ends gets exactly one ticket, and a ticket's gross is always one that was
    displayed as steady during that visit.
-9. However often I zero the indicator, it never hides more than 2% of the capacity.
+9. However often I zero the indicator, it never hides more than 2% of the capacity. That includes
+   what tracking hides.
 10. No counts or keys crash the indicator or make its memory grow.
+11. If I never turn tracking on, every display and ticket is as it was before there was tracking.
+12. Tracking never moves the zero while a visit is under way, or by as much as half a division at
+    once.
 
 ## Other rules
 - A level that's exactly halfway between two counts rounds up.
@@ -40,3 +43,16 @@
 - A sensor fault neither starts nor ends a visit.
 - The zero key doesn't restart the window, or change what the visit has seen so far.
 - Every kind of ticket takes a number and clears the tare.
+- The count that ends a visit still displays the lorry's tare, and the next count doesn't.
+- The 2% that zeroing may hide is measured before rounding. So with rounding, zeroing can lower the
+  display by up to one division more than 2%.
+- A tare above the gross doesn't spoil a ticket, and the ticket's net is negative.
+- Tracking is off in a new indicator, and can be turned on or off at any time. Turning it off leaves
+  the zero where it is.
+- While it's on, a run of as many readings as the window, each steady with a gross of 0, moves the
+  zero to the last one's level, for later readings. It ignores the tare, and leaves it alone.
+- A run starts afresh when it's complete, at any other reading, and when tracking is turned off.
+  The zero key, a tare and turning tracking on again don't restart it.
+- A run whose last level is outside the 2% moves the zero nowhere, not even to the edge of the 2%.
+  It still starts afresh.
+- The reading that ends a visit counts towards a run, if its gross is 0.

@@ -63,6 +63,9 @@ pub type Indicator {
   scale: Scale,
   window: Window,
   zero: Count,
+  is_tracking: Bool,
+  // Tracking has counted this many readings in a row that were steady with a gross of 0.
+  run: Size,
   tare_kg: Tare,
   visit: Visit?,
   tickets_issued: Int,
@@ -75,6 +78,7 @@ pub type Indicator {
   claim (@steady_level is not none) == @is_steady()
   claim if @steady_level is some(level) { is_mean(level, @latest_counts()) }
   claim @is_near_empty(@zero)
+  claim @run < @scale.window
   claim if @visit is some(current) { current.readings.size > 0 }
 
 spec fn Indicator.latest_counts(self) -> [Int] { @counts[max(@counts.size - @scale.window, 0)..] }
@@ -86,11 +90,11 @@ spec fn Indicator.is_near_empty(self, level: Int) -> Bool {
   50 * (level - @scale.empty_count).abs() * @scale.test_load_kg <= @scale.capacity_kg * @scale.span
 }
 
-// Returns the reading for the latest count.
-spec fn Indicator.reading(self, count: Int) -> Reading {
+// Returns the reading for the latest count, given where the zero was when it came.
+spec fn Indicator.reading(self, count: Int, zero: Count) -> Reading {
   if not (0 < count < 1_048_575) { return :sensor_fault }
-  if @steady_level is some(level) { return :steady(@scale.gross(level, @zero)) }
-  :moving(@scale.gross(count, @zero))
+  if @steady_level is some(level) { return :steady(@scale.gross(level, zero)) }
+  :moving(@scale.gross(count, zero))
 }
 
 // Says that a reading is displayed as it should be.
@@ -142,6 +146,8 @@ pub fn Indicator.new(settings: Settings) -> Indicator fails Refusal {
     scale: checked,
     window: Window.new(),
     zero: checked.empty_count,
+    is_tracking: false,
+    run: 0,
     tare_kg: 0,
     visit: none,
     tickets_issued: 0,
@@ -153,9 +159,10 @@ pub fn Indicator.new(settings: Settings) -> Indicator fails Refusal {
 // Takes in the filter's next count. Returns what to display, and a ticket if a visit has just
 // ended.
 pub fn Indicator.push(edit self, count: Int) -> (Display, Ticket?) {
-  claim @counts == old @counts + [count], @scale == old @scale, @zero == old @zero
-  claim (old self).shows(@reading(count), result.0)
-  claim @has_followed(@reading(count), result.1, old self)
+  claim @counts == old @counts + [count], @scale == old @scale
+  claim (old self).shows(@reading(count, old @zero), result.0)
+  claim @has_followed(@reading(count, old @zero), result.1, old self)
+  claim if not old @is_tracking { @zero == old @zero }
 
   // Wherever the zero is, the gross is within 2% of the capacity of what the calibration makes of
   // the level, give or take the half division of rounding.
@@ -170,7 +177,9 @@ pub fn Indicator.push(edit self, count: Int) -> (Display, Ticket?) {
 
   reading = @measure(count)
   display = @display(reading)
-  (display, @follow_visit(reading))
+  ticket = @follow_visit(reading)
+  if @is_tracking { @track_zero(reading) }
+  (display, ticket)
 }
 
 fn Indicator.measure(edit self, count: Int) -> Reading {
@@ -206,6 +215,23 @@ fn Indicator.follow_visit(edit self, reading: Reading) -> Ticket? {
   ticket = Ticket { number: @tickets_issued, outcome: ended.outcome(@tare_kg, @scale) }
   @tare_kg = 0
   ticket
+}
+
+fn Indicator.track_zero(edit self, reading: Reading) {
+  @run = if reading is :steady(0) { @run + 1 } else { 0 }
+  if @run < @scale.window { return }
+
+  @run = 0
+
+  // This has the zero key's limit, or a load of any size could be hidden, a step at a time.
+  if @steady_level is some(level) and @scale.is_in_zero_range(level) { @zero = level }
+}
+
+// Turns zero tracking on or off. While it's on, a whole window of readings in a row that are steady
+// with a gross of 0 moves the zero to the last one's level, if the zero key could take that level.
+pub fn Indicator.set_zero_tracking(edit self, is_on: Bool) {
+  @is_tracking = is_on
+  if not is_on { @run = 0 }
 }
 
 // The zero key. It moves the zero to the latest reading's level, for later readings.

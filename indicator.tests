@@ -208,3 +208,171 @@ test "lorries with no steady empty deck between them share a ticket, for the hea
   expect indicator.ticket_after([thrice(600_000), [200_000, 200_000], thrice(300_000), empty])
     == weighed(1, 40_000, 0, 40_000)
 }
+
+fn tracking() -> Indicator {
+  var indicator = Indicator.new(usual)
+  indicator.set_zero_tracking(true)
+  indicator
+}
+
+// Returns the gross that each of those counts displays, and checks that they issue no ticket.
+fn Indicator.grosses(edit self, counts: [Int]) -> List<Int> {
+  @displays(counts).map(display => {
+    :weights(shown) = display else panic("no weight was displayed")
+    shown.gross_kg
+  })
+}
+
+// Weighs a lorry that's 43,700 kg if the zero has moved to 200,090, and 43,720 kg if it hasn't.
+fn Indicator.weigh_lorry(edit self) -> Ticket? { @ticket_after([thrice(637_140), thrice(200_090)]) }
+
+test "tracking moves the zero after a window of steady readings with a gross of 0" {
+  (times, kg) = each((5, 43_700), (4, 43_720))
+  var indicator = tracking()
+  _ = indicator.displays(List.filled(times, 200_090))
+  expect indicator.weigh_lorry() == weighed(1, kg, 0, kg)
+}
+
+test "tracking is off in a new indicator" {
+  var indicator = Indicator.new(usual)
+  _ = indicator.displays([200_090; 5])
+  expect indicator.weigh_lorry() == weighed(1, 43_720, 0, 43_720)
+}
+
+test "tracking's run starts afresh once it has moved the zero" {
+  (times, kg) = each((3, 43_700), (2, 43_720))
+  var indicator = tracking()
+  _ = indicator.displays([200_090; 5])
+  expect indicator.ticket_after([List.filled(times, 200_180), thrice(637_240), thrice(200_180)])
+    == weighed(1, kg, 0, kg)
+}
+
+test "tracking follows less than half a division, up or down" {
+  (first, second) = each((200_099, 200_198), (199_901, 199_802))
+  var indicator = tracking()
+  expect indicator.grosses([first; 5]) == [0; 5]
+  expect indicator.grosses([second; 9]) == [0; 9]
+}
+
+test "tracking never follows half a division" {
+  (count, kg) = each((200_100, 20), (199_900, -20))
+  var indicator = tracking()
+  expect indicator.grosses([count; 30]) == [kg; 30]
+}
+
+test "tracking moves the zero to the level, and not to the latest count" {
+  var indicator = tracking()
+  _ = indicator.displays([200_000, 200_000, 200_000, 200_000, 200_180])
+  expect indicator.zero == 200_060
+}
+
+test "a sensor fault breaks tracking's run" {
+  var indicator = tracking()
+  _ = indicator.displays([200_090, 200_090, 200_090, 200_090, 0])
+  _ = indicator.displays([200_090; 4])
+  expect indicator.weigh_lorry() == weighed(1, 43_720, 0, 43_720)
+}
+
+test "turning tracking off breaks its run" {
+  var indicator = tracking()
+  _ = indicator.displays([200_090; 4])
+  indicator.set_zero_tracking(false)
+  indicator.set_zero_tracking(true)
+  _ = indicator.displays([200_090; 2])
+  expect indicator.weigh_lorry() == weighed(1, 43_720, 0, 43_720)
+}
+
+test "turning tracking on again doesn't break its run" {
+  var indicator = tracking()
+  _ = indicator.displays([200_090; 4])
+  indicator.set_zero_tracking(true)
+  _ = indicator.displays([200_090])
+  expect indicator.weigh_lorry() == weighed(1, 43_700, 0, 43_700)
+}
+
+test "the zero key and a tare don't break tracking's run" {
+  var indicator = tracking()
+  _ = indicator.displays([200_060; 4])
+  indicator.set_zero()
+  indicator.set_tare(12_500)
+  _ = indicator.displays([200_150])
+  expect indicator.zero == 200_090
+}
+
+test "the reading that ends a visit counts towards tracking's run" {
+  var indicator = tracking()
+  expect indicator.weigh_lorry() == weighed(1, 43_720, 0, 43_720)
+  _ = indicator.displays([200_090; 2])
+  expect indicator.weigh_lorry() == weighed(2, 43_700, 0, 43_700)
+}
+
+test "tracking works with a tare in force, and leaves it alone" {
+  var indicator = tracking()
+  indicator.set_tare(12_500)
+  _ = indicator.displays([200_090; 5])
+  expect indicator.weigh_lorry() == weighed(1, 43_700, 12_500, 31_200)
+}
+
+test "tracking doesn't follow a net of 0" {
+  var indicator = tracking()
+  indicator.set_tare(12_500)
+  expect indicator.displays([325_090; 9]).all(each => each is :weights(shown) and shown.net_kg == 0)
+  expect indicator.ticket_after([thrice(637_140), empty]) == weighed(1, 43_720, 12_500, 31_220)
+}
+
+test "turning tracking off leaves the zero where it is" {
+  var indicator = tracking()
+  _ = indicator.displays([200_090; 5])
+  indicator.set_zero_tracking(false)
+  expect indicator.grosses([200_180; 9]) == [0; 9]
+  expect indicator.displays([200_190; 9]).last() == steady(20)
+}
+
+test "tracking carries on from where the zero key left the zero" {
+  var indicator = tracking()
+  expect indicator.grosses([203_000; 3]) == [300; 3]
+  indicator.set_zero()
+  expect indicator.ticket_after([[203_090; 5], thrice(640_140), thrice(203_090)])
+    == weighed(1, 43_700, 0, 43_700)
+}
+
+// Returns every count after the first, up or down to the last.
+fn creep(first: Int, last: Int) -> List<Int> {
+  List.filled_by((last - first).abs(), at => first + (at + 1) * (last - first).sign())
+}
+
+test "tracking keeps rain off the display and the ticket" {
+  var indicator = tracking()
+  expect indicator.grosses(creep(200_000, 204_320)).all(kg => kg == 0)
+  expect indicator.ticket_after([thrice(641_270), thrice(204_320)]) == weighed(1, 43_700, 0, 43_700)
+}
+
+test "without tracking, that rain stops the tickets" {
+  var indicator = Indicator.new(usual)
+  _ = indicator.displays(creep(200_000, 204_320))
+  expect indicator.grosses([641_270; 3]) == [44_120; 3]
+  expect indicator.grosses([204_320; 3]) == [440; 3]
+}
+
+test "tracking hides no more than 2% of the capacity, up or down" {
+  (last, kg) = each((215_000, 300), (185_000, -300))
+  var indicator = tracking()
+  expect indicator.displays(creep(200_000, last)).last() == steady(kg)
+}
+
+test "tracking and the zero key share the 2%, and a run that ends past it moves nothing" {
+  var indicator = tracking()
+  _ = indicator.displays([211_950; 3])
+  indicator.set_zero()
+
+  // That much on the deck had started a visit, which now ends.
+  expect indicator.ticket_after([[212_001]]) == weighed(1, 1_200, 0, 1_200)
+  _ = indicator.displays([212_001; 8])
+  expect indicator.zero == 211_950
+
+  // That run started afresh all the same, and the edge itself is in range.
+  _ = indicator.displays([212_000; 2])
+  expect indicator.zero == 211_950
+  _ = indicator.displays([212_000])
+  expect indicator.zero == 212_000
+}

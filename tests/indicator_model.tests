@@ -13,6 +13,11 @@ type Model {
   // A sensor fault is none. The list is empty between visits.
   visit: List<Seen?> = [],
   tickets: List<Ticket> = [],
+  is_tracking: Bool = false,
+  // These are the levels of tracking's run so far.
+  run: List<Int> = [],
+  // This is each step that tracking has taken, in counts, or none where the 2% stopped it.
+  steps: List<Int?> = [],
 }
 
 fn is_fault(count: Int) -> Bool { count == 0 or count == 1_048_575 }
@@ -40,6 +45,7 @@ fn Model.is_overload(self, kg: Int) -> Bool {
 fn Model.push(edit self, count: Int) -> (Display, Ticket?) {
   @counts.push(count)
   if is_fault(count) {
+    @run = []
     if not @visit.is_empty() { @visit.push(none) }
     return (:sensor_fault, none)
   }
@@ -56,6 +62,8 @@ fn Model.push(edit self, count: Int) -> (Display, Ticket?) {
   } else {
     :weights(Weights { gross_kg: kg, net_kg: kg - @tare_kg, is_steady })
   }
+
+  if @is_tracking and kg == 0 and level is some(steady) { @track(steady) } else { @run = [] }
 
   if @visit.is_empty() and kg < 20 * division { return (display, none) }
   if kg >= 20 * division or not is_steady {
@@ -81,12 +89,34 @@ fn Model.outcome(self) -> Outcome {
   :weighed(Weighing { gross_kg, tare_kg: @tare_kg, net_kg: gross_kg - @tare_kg })
 }
 
+fn Model.would_hide_too_much(self, level: Int) -> Bool {
+  away = (level - @settings.empty_count).abs() * @settings.test_load_kg
+  50 * away > @settings.capacity_kg * span(@settings)
+}
+
 fn Model.set_zero(edit self) -> Bool {
   level = @steady_level() else return false
-  away = (level - @settings.empty_count).abs() * @settings.test_load_kg
-  if 50 * away > @settings.capacity_kg * span(@settings) { return false }
+  if @would_hide_too_much(level) { return false }
   @zero = level
   true
+}
+
+fn Model.track(edit self, level: Int) {
+  @run.push(level)
+  if @run.size != @settings.window { return }
+
+  @run = []
+  if @would_hide_too_much(level) {
+    @steps.push(none)
+  } else {
+    @steps.push(level - @zero)
+    @zero = level
+  }
+}
+
+fn Model.set_zero_tracking(edit self, is_on: Bool) {
+  if @is_tracking and not is_on { @run = [] }
+  @is_tracking = is_on
 }
 
 fn Model.set_tare(edit self, kg: Int) -> Bool {
@@ -136,13 +166,22 @@ fn any_counts(edit rng: random.Rng, settings: Settings, zero: Int) -> List<Int> 
   })
 }
 
-// Gives both the same counts and keys, and returns the tickets.
-fn compare(seed: Int) -> List<Ticket> {
+// Returns up to three windows of counts that lie within about half a division of the zero.
+fn counts_near_zero(edit rng: random.Rng, settings: Settings, zero: Int) -> List<Int> {
+  half = settings.division_kg * span(settings) / settings.test_load_kg / 2 + 1
+  middle = zero - half + rng.below(2 * half + 1)
+  List.filled_by(1 + rng.below(3 * settings.window), _ => {
+    (middle - 1 + rng.below(3)).clamp(0, 1_048_575)
+  })
+}
+
+// Gives both the same counts and keys, and returns the slow version as it ends up.
+fn compare(seed: Int, uses_tracking: Bool) -> Model {
   var rng = random.new(seed)
   settings = any_settings(edit rng)
   var real = Indicator.new(settings), model = Model { settings, zero: settings.empty_count }
   for _ in 0..200 {
-    match rng.below(40) {
+    match rng.below(if uses_tracking { 80 } else { 40 }) {
       0..=3 => expect ({
         real.set_zero()
         true
@@ -162,22 +201,44 @@ fn compare(seed: Int) -> List<Ticket> {
         fault = [0, 1_048_575][rng.below(2)]
         expect real.push(fault) == model.push(fault)
       }
-      else => for count in any_counts(edit rng, settings, model.zero) {
+      9..=39 => for count in any_counts(edit rng, settings, model.zero) {
+        expect real.push(count) == model.push(count)
+      }
+      40..=47 => {
+        is_on = rng.below(4) > 0
+        real.set_zero_tracking(is_on)
+        model.set_zero_tracking(is_on)
+      }
+      else => for count in counts_near_zero(edit rng, settings, model.zero) {
         expect real.push(count) == model.push(count)
       }
     }
   }
 
-  model.tickets
+  model
 }
 
-test "the indicator agrees with the slow version" (seed: Int) { _ = compare(seed) }
+test "the indicator agrees with the slow version" (seed: Int) {
+  _ = compare(seed, uses_tracking: false)
+}
+
+test "it still agrees as tracking is turned on and off" (seed: Int) {
+  _ = compare(seed, uses_tracking: true)
+}
 
 test "those comparisons reach every kind of ticket" {
-  outcomes =
-    List.filled_by(20, seed => compare(seed)).flat_map(run => run.map(each => each.outcome))
+  uses_tracking = each(false, true)
+  models = List.filled_by(20, seed => compare(seed, uses_tracking))
+  outcomes = models.flat_map(model => model.tickets.map(ticket => ticket.outcome))
   expect outcomes.count(outcome => outcome is :weighed(_)) >= 10
   for kind in [Outcome.sensor_fault, :overload, :unsettled] {
     expect outcomes.count(outcome => outcome == kind) >= 10
   }
+}
+
+test "those comparisons have tracking go up, go down, and stop at the 2%" {
+  steps = List.filled_by(40, seed => compare(seed, uses_tracking: true)).flat_map(run => run.steps)
+  expect steps.count(step => step is some(counts) and counts > 0) >= 10
+  expect steps.count(step => step is some(counts) and counts < 0) >= 10
+  expect steps.count(step => step is none) >= 10
 }

@@ -78,7 +78,7 @@ pub type Indicator {
   claim (@steady_level is not none) == @is_steady()
   claim if @steady_level is some(level) { is_mean(level, @latest_counts()) }
   claim @is_near_empty(@zero)
-  claim @run < @scale.window
+  claim @run < @scale.window, @is_tracking or @run == 0
   claim if @visit is some(current) { current.readings.size > 0 }
 
 spec fn Indicator.latest_counts(self) -> [Int] { @counts[max(@counts.size - @scale.window, 0)..] }
@@ -134,11 +134,23 @@ spec fn Indicator.has_followed(self, reading: Reading, issued: Ticket?, before: 
     and @visit_readings() == if is_visit { seen + [reading] } else { [] }
 }
 
+// Says what a reading does to tracking's run and the zero, given how they were before.
+spec fn Indicator.has_tracked(self, reading: Reading, before: Indicator) -> Bool {
+  if not before.is_tracking { return @run == before.run and @zero == before.zero }
+  if reading is not :steady(0) { return @run == 0 and @zero == before.zero }
+  if before.run + 1 < @scale.window { return @run == before.run + 1 and @zero == before.zero }
+
+  @run == 0
+    and @steady_level is some(level)
+    and @zero == if @is_near_empty(level) { level } else { before.zero }
+}
+
 pub fn Indicator.new(settings: Settings) -> Indicator fails Refusal {
   claim succeeds == settings.are_valid()
   claim if succeeds { result.scale.has_settings(settings) and result.counts == [] }
   claim if succeeds { result.zero == settings.empty_count and result.tare_kg == 0 }
   claim if succeeds { result.visit_readings() == [] and result.tickets_issued == 0 }
+  claim if succeeds { not result.is_tracking }
   claim never allocates
 
   checked = Scale.new(settings)
@@ -159,10 +171,10 @@ pub fn Indicator.new(settings: Settings) -> Indicator fails Refusal {
 // Takes in the filter's next count. Returns what to display, and a ticket if a visit has just
 // ended.
 pub fn Indicator.push(edit self, count: Int) -> (Display, Ticket?) {
-  claim @counts == old @counts + [count], @scale == old @scale
+  claim @counts == old @counts + [count], @scale == old @scale, @is_tracking == old @is_tracking
   claim (old self).shows(@reading(count, old @zero), result.0)
   claim @has_followed(@reading(count, old @zero), result.1, old self)
-  claim if not old @is_tracking { @zero == old @zero }
+  claim @has_tracked(@reading(count, old @zero), old self)
 
   // Wherever the zero is, the gross is within 2% of the capacity of what the calibration makes of
   // the level, give or take the half division of rounding.
@@ -178,7 +190,7 @@ pub fn Indicator.push(edit self, count: Int) -> (Display, Ticket?) {
   reading = @measure(count)
   display = @display(reading)
   ticket = @follow_visit(reading)
-  if @is_tracking { @track_zero(reading) }
+  @track_zero(reading)
   (display, ticket)
 }
 
@@ -218,6 +230,8 @@ fn Indicator.follow_visit(edit self, reading: Reading) -> Ticket? {
 }
 
 fn Indicator.track_zero(edit self, reading: Reading) {
+  if not @is_tracking { return }
+
   @run = if reading is :steady(0) { @run + 1 } else { 0 }
   if @run < @scale.window { return }
 
@@ -230,6 +244,10 @@ fn Indicator.track_zero(edit self, reading: Reading) {
 // Turns zero tracking on or off. While it's on, a whole window of readings in a row that are steady
 // with a gross of 0 moves the zero to the last one's level, if the zero key could take that level.
 pub fn Indicator.set_zero_tracking(edit self, is_on: Bool) {
+  claim @is_tracking == is_on, @run == if is_on { old @run } else { 0 }
+  claim identical(self, Indicator { ..old self, is_tracking: @is_tracking, run: @run })
+  claim never allocates
+
   @is_tracking = is_on
   if not is_on { @run = 0 }
 }

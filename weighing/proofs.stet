@@ -2,7 +2,7 @@
 
 part of indicator
 
-type Action = count(Int) | zero | tare(Int)
+type Action = count(Int) | zero | tare(Int) | tracking(Bool)
 
 // A ticket, and everything that was displayed between the previous ticket and this one.
 data Issue { ticket: Ticket, displays: List<Display> }
@@ -29,6 +29,7 @@ fn tickets_repeat_the_display(settings: Settings, actions: [Action]) -> List<Iss
     match action {
       :zero => indicator.set_zero() catch _ {}
       :tare(kg) => indicator.set_tare(kg) catch _ {}
+      :tracking(is_on) => indicator.set_zero_tracking(is_on)
       :count(count) => {
         (display, issued) = indicator.push(count)
         if issued is some(ticket) {

@@ -59,3 +59,49 @@ spec fn was_steady(kg: Int, displays: [Display]) -> Bool {
     display is :weights(shown) and shown.is_steady and shown.gross_kg == kg
   }
 }
+
+// A count moved the zero this far. A visit may have been under way just before it, or just after.
+data Step { counts: Int, is_in_visit: Bool }
+
+// Whatever the counts and keys, no count moves the zero during a visit, or by as much as half a
+// division. None moves it at all unless tracking has been turned on.
+fn tracking_is_gentle(settings: Settings, actions: [Action]) -> List<Step> {
+  claim if succeeds {
+    every step in result { is_gentle(step, settings) }
+  }
+
+  claim if succeeds and not actions.has(:tracking(true)) { result == [] }
+
+  var indicator = Indicator.new(settings), steps = List<Step>()
+  for at, action in actions {
+    invariant indicator.scale.has_settings(settings)
+    invariant every step in steps { is_gentle(step, settings) }
+    invariant actions[..at].has(:tracking(true)) or (not indicator.is_tracking and steps == [])
+
+    // A run's first reading ends any visit, and a window is longer than one reading.
+    invariant indicator.run == 0 or indicator.visit is none
+
+    match action {
+      :zero => indicator.set_zero() catch _ {}
+      :tare(kg) => indicator.set_tare(kg) catch _ {}
+      :tracking(is_on) => indicator.set_zero_tracking(is_on)
+      :count(count) => {
+        zero = indicator.zero
+        was_in_visit = indicator.visit is not none
+        _ = indicator.push(count)
+        if indicator.zero != zero {
+          is_in_visit = was_in_visit or indicator.visit is not none
+          steps.push(Step { counts: indicator.zero - zero, is_in_visit })
+        }
+      }
+    }
+  }
+
+  steps
+}
+
+spec fn is_gentle(step: Step, settings: Settings) -> Bool {
+  span = settings.test_count - settings.empty_count
+  not step.is_in_visit
+    and 2 * step.counts.abs() * settings.test_load_kg < settings.division_kg * span
+}

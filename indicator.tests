@@ -376,3 +376,16 @@ test "tracking and the zero key share the 2%, and a run that ends past it moves 
   _ = indicator.displays([212_000])
   expect indicator.zero == 212_000
 }
+
+test "a slow load is taken for rain, and tickets are light once it's suddenly gone" {
+  var indicator = tracking()
+  expect indicator.grosses(creep(200_000, 202_000) + [202_000; 6]).all(kg => kg == 0)
+  expect indicator.grosses([200_000; 30]) == [-200; 30]
+  expect indicator.ticket_after([thrice(600_000), empty]) == weighed(1, 39_800, 0, 39_800)
+}
+
+test "tracking doesn't catch up with half a division that a lorry leaves behind" {
+  var indicator = tracking()
+  expect indicator.ticket_after([thrice(600_000), thrice(200_100)]) == weighed(1, 40_000, 0, 40_000)
+  expect indicator.grosses([200_100; 30]) == [20; 30]
+}

@@ -93,6 +93,7 @@ It prints each display, and once the deck is empty and steady again:
 | `push(count)` | Returns what to display, and a ticket if a visit has just ended. |
 | `set_zero()` | Moves the zero to the latest level, for later readings. It fails with a `ZeroRefusal` unless that reading was steady, and within 2% of the capacity of the calibration's empty count. |
 | `set_tare(kg)` | Enters a tare. It fails with a `TareRefusal` unless that's whole divisions, from 0 to the capacity. |
+| `set_zero_tracking(is_on)` | Turns [zero tracking](#following-rain-and-mud) on or off, at any time. It's off in a new indicator. |
 
 A refusal prints as its reason, and a refused zero or tare changes nothing.
 
@@ -119,6 +120,29 @@ A refusal prints as its reason, and a refused zero or tare changes nothing.
   3. "Unsettled", if it had no steady gross before its end, or any gross more than a tenth above its
      heaviest steady one. The lorry may have stood only partly on.
   4. The heaviest steady gross, the tare now in force, and the net.
+
+### Following rain and mud
+
+A millimetre of rain on an 18 by 3 metre deck is 54 kg. To have an unattended weighbridge keep
+itself at nought, turn on zero tracking:
+
+    indicator.set_zero_tracking(true)
+
+The indicator then counts the readings in a row that are steady with a gross of 0. When there are as
+many as the window, the zero moves up or down to the last one's level, for later readings, and the
+run starts afresh. Any other reading starts it afresh too, and so does turning tracking off, which
+leaves the zero where it is. Tracking goes by the gross, and leaves a tare alone.
+
+- **A load that arrives slowly enough is taken for rain.** That's under half a division in each
+  window, or 10 kg a second in the example. It's left off the display and the tickets.
+- **It stops at 2% of the capacity** from the calibration's empty count, a limit that it shares with
+  the zero key. In the example that's 1,200 kg, or 22 mm of rain. Any more goes on the display and
+  the tickets, and at 20 divisions more the tickets stop, until the deck is cleared.
+- **It doesn't catch up with half a division or more,** such as mud that drops off a lorry, or rain
+  that falls during a long visit. The empty deck then no longer shows 0, so tracking waits until it
+  does, or until someone presses the zero key. Likewise, if tracked mud is swept off all at once,
+  the deck reads below nought and tickets are that much too light.
+- **It needs a division to span more than two counts,** or even one count is too large a step.
 
 ### Choosing the window
 
@@ -264,8 +288,13 @@ Proved of the indicator (indicator.stet and weighing/), for all settings, counts
 - **Every visit that ends gets exactly one ticket,** and nothing else issues one. It has the next
   number, is the first of the four that applies, and clears the tare.
 - **A ticket's gross was displayed as steady during that visit.**
-- **Zeroing never hides more than 2% of the capacity,** however often it's done. A displayed gross
-  is within that of the calibration's own weight, give or take half a division of rounding.
+- **Zeroing never hides more than 2% of the capacity,** however often it's done, by the key or by
+  tracking. A displayed gross is within that of the calibration's own weight, give or take half a
+  division of rounding.
+- Tracking counts its run and moves the zero exactly as described above.
+- **Tracking never moves the zero during a visit, or by as much as half a division at once.**
+- **If tracking is never turned on, only the zero key moves the zero.** Tracking has no other way to
+  change a display or a ticket.
 - Its state can't grow, and it never allocates. No count or key makes it panic, except that the
   ticket number would overflow after 2^63 tickets. Because of that, a program that says
   `must not panic` can't call the indicator's `push`.
@@ -282,7 +311,9 @@ Only tested:
   ones as full at its largest ratios.
 - In an optimized build, each loop gets through 300 million bits in under five seconds, at one or
   two settings. The times under Speed were measured by hand.
-- The indicator matches a slow version on random settings, counts and keys (tests/).
+- The indicator matches a slow version on random settings, counts and keys, with and without
+  tracking (tests/).
+- Tracking keeps up with steady rain, as far as the 2%, with windows of 3 and 1,000.
 - Simulated lorries get the right tickets from the bits, and a ticket prints as shown above. The
   figures for choosing a window and a filter, and the build times, were measured by hand.
 - `hand_over` calls your closure, and nothing else does.

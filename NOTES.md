@@ -47,12 +47,7 @@
 - The 2% that zeroing may hide is measured before rounding. So with rounding, zeroing can lower the
   display by up to one division more than 2%.
 - A tare above the gross doesn't spoil a ticket, and the ticket's net is negative.
-- Tracking is off in a new indicator, and can be turned on or off at any time. Turning it off leaves
-  the zero where it is.
-- While it's on, a run of as many readings as the window, each steady with a gross of 0, moves the
-  zero to the last one's level, for later readings. It ignores the tare, and leaves it alone.
-- A run starts afresh when it's complete, at any other reading, and when tracking is turned off.
-  The zero key, a tare and turning tracking on again don't restart it.
+- The zero key, a tare and turning tracking on again don't restart tracking's run.
 - A run whose last level is outside the 2% moves the zero nowhere, not even to the edge of the 2%.
   It still starts afresh.
 - The reading that ends a visit counts towards a run, if its gross is 0.

@@ -141,7 +141,8 @@ leaves the zero where it is. Tracking goes by the gross, and leaves a tare alone
 - **It doesn't catch up with half a division or more,** such as mud that drops off a lorry, or rain
   that falls during a long visit. The empty deck then no longer shows 0, so tracking waits until it
   does, or until someone presses the zero key. Likewise, if tracked mud is swept off all at once,
-  the deck reads below nought and tickets are that much too light.
+  the deck reads below nought and tickets are that much too light. So press the zero key after
+  clearing the deck.
 - **It needs a division to span more than two counts,** or even one count is too large a step.
 
 ### Choosing the window

@@ -258,41 +258,46 @@ cache, so a build after a small edit takes under a second.
 filter/model.stet is the slow version: moving sums in numbers that have no limit. The main claims
 are in decimator.stet and proved.stet, and the lemmas are in filter/proofs/.
 
-Proved for every setting, every stream of any length, and all four loops:
+Proved of the filter, for every setting and every stream of any length:
 - **The weights are exactly the slow version's.** Each `push` returns just the weights that its
-  bytes complete, with none missing, added or late. So the sums never pass the gain, and each weight
-  is the count nearest to its corrected level, or the end of the scale if the level is past it.
-- **`push_bits` hands over the same weights,** once each and in order. That proof stops at
-  `hand_over`, the one-line helper that calls your closure.
+  bytes complete, with none missing, added or late. So a weight never wraps around: one that would
+  pass either end of the scale stops there.
+- **`push_bits` hands over the same weights,** once each and in order. The last step, a one-line
+  helper that calls your closure, is only tested.
 - **Chunks change nothing.** The readings depend only on the bits so far, however they were cut, and
   whichever of the two calls took them.
 - **The first weight** comes after `(stages + 2) * ratio` bits, and then one for every `ratio` bits.
-- **A steady load reads true.** If every run of `ratio` bits in the last `(stages + 2) * ratio` has
-  exactly the same number of ones, the weight is the count nearest to that share of the scale. That
-  goes for the first weight too. How close a noisy load reads is only tested.
-- **Full and empty are never confused.** If every such run is at least three quarters ones, the
-  weight is in the top half of the scale. At a quarter or less, it's in the bottom half.
-- Settings are accepted exactly when there are 1 to 6 stages, the ratio is at least 1, and the
-  largest sum fits in 64 bits.
-- The correction adds no bias to three sums that are equal or evenly spaced.
+- **A perfectly steady stream reads true,** to the nearest count, from the first weight on. That
+  means that every run of `ratio` bits, in the last `(stages + 2) * ratio`, has exactly the same
+  number of ones. A sensor's bits are seldom that regular, even under a still load with no noise, so
+  how close a load on the deck reads is only tested.
+- **Nearly all ones and nearly all zeros are never confused.** If every such run is at least three
+  quarters ones, the weight is in the top half of the scale. At a quarter or less, it's in the
+  bottom half. This doesn't cover the simulated deck, which lies between the two from empty to 80
+  tonnes.
+- Settings are accepted exactly when there are 1 to 6 stages, the ratio is at least 1, and `ratio`
+  to the power `stages` is less than 2^64.
+- The droop correction doesn't shift a reading that's constant, or changing at a constant rate.
 - No stream makes the filter panic or loop forever, and its state can't grow. Making a filter and
   `push_bits` never allocate, apart from whatever your closure does. `push` allocates the list that
   it returns, and nothing checks that it allocates no more.
 
 Proved of the simulated sensor: whatever loads came before, `sample` never panics, and its ones are
-the load's share of its bits, give or take the noise and another 70 ones.
+the load's share of its bits, give or take the noise and another 70 ones. A load below -20 or above
+100 tonnes counts as that limit.
 
 Proved of the indicator (indicator.stet and weighing/), for all settings, counts and keys:
 - Settings, zeros and tares are accepted exactly when the rules above say, and a refused key changes
   nothing. Which reason a refusal gives is only tested.
 - Each count's steadiness, level and display follow those rules.
 - **Every visit that ends gets exactly one ticket,** and nothing else issues one. It has the next
-  number, is the first of the four that applies, and clears the tare.
+  number, is the first of the four kinds that applies, and clears the tare.
 - **A ticket's gross was displayed as steady during that visit.**
 - **Zeroing never hides more than 2% of the capacity,** however often it's done, by the key or by
-  tracking. A displayed gross is within that of the calibration's own weight, give or take half a
-  division of rounding.
-- Tracking counts its run and moves the zero exactly as described above.
+  tracking. A displayed gross differs from what it would be with no zeroing or rounding by at most
+  that 2%, plus half a division.
+- While tracking is on, each whole window of steady readings in a row with a gross of 0 moves the
+  zero to the last one's level, unless that's past the 2%. No other reading moves it.
 - **Tracking never moves the zero during a visit, or by as much as half a division at once.**
 - **If tracking is never turned on, only the zero key moves the zero.** Tracking has no other way to
   change a display or a ticket.
@@ -300,8 +305,12 @@ Proved of the indicator (indicator.stet and weighing/), for all settings, counts
   ticket number would overflow after 2^63 tickets. Because of that, a program that says
   `must not panic` can't call the indicator's `push`.
 
-The proofs rely on the large tables of spreads and their digits, and each build checks every entry
-against its formula. The proofs are about the source, and not the machine code that's made from it.
+Those proofs are about counts and visits. They don't say that each lorry gets one ticket, or that a
+ticket has its true weight. Lorries can share a visit, and rain alone can start one. A load that
+wavers around 20 divisions makes several visits, and gets a ticket for each.
+
+The filter's proofs rely on some large constant tables, and each build checks every entry against
+its formula. All the proofs are about the source, and not the machine code that's made from it.
 
 Only tested:
 - Optimized builds give the same weights as a second slow version, which uses 128-bit moving sums
@@ -318,7 +327,7 @@ Only tested:
 - Tracking keeps up with steady rain, as far as the 2%, with windows of 3 and 1,000.
 - Simulated lorries get the right tickets from the bits, and a ticket prints as shown above. The
   figures for choosing a window and a filter, and the build times, were measured by hand.
-- `hand_over` calls your closure, and nothing else does.
+- `push_bits` calls your closure from that one helper, `hand_over`, and from nowhere else.
 - The flat passband (at a ratio of 1,600), and the rest of the simulator, such as how finely its
   loads can be read.
 - A program that uses only the filter can prove that it doesn't panic. That's slow/caller_proofs.sh,

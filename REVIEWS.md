@@ -54,3 +54,57 @@ settings are those of TICKET.md's cases, with tracking on: ten counts to the kil
    get one ticket. A load of 1,200 kg that arrives at 3 kg a count shows 0. From the bits, 150 tonnes
    gets a ticket for 100 at that capacity, a window of 2 puts 32,320 kg on a lorry of 31,985, and at
    a ratio of 64 that lorry gets no ticket.
+
+## 2027-01-07, at 15fd97b
+
+**No bug found.** This review looked where the one above didn't, and found five more gaps.
+
+### What I tried
+
+All of it was from another project, which took the package by `stet add`.
+
+- **Other builds against new moving sums,** written in Python: 140 settings on 745,000 bits, which
+  hold every byte value in turn. Each was cut four ways, and the filter was copied in mid-stream.
+  Every weight matched in the optimized, `--dev`, `--min`, `--no-avx512`, JavaScript and Wasm builds,
+  and with AVX2 alone under Valgrind, which saw no bad read. Linux on arm64 and RISC-V builds, but I
+  didn't run those. Mac and Windows builds need tools that this machine lacks.
+- **From C,** through a small wrapper: four threads at once, with each chunk against an unreadable
+  page. All 5,600 runs matched. The states are 1,240 and 8,168 bytes, as the README says.
+- **Speed elsewhere:** at four settings, 300 million bits took 2 to 9 s in JavaScript, and under
+  half a second in Wasm.
+- **The README as a caller:** both examples, a release of the second, both shell scripts in slow/,
+  and every refusal's reason. A closure that can fail is refused by `push_bits` at compile time, so
+  it can't lose weights that way.
+- **The simulator:** still loads from -20 to 100 tonnes read within 0.6 kg. Lorries with 0 or 200
+  axles, the ends of Duration and the most noise caused no panic.
+- **Traffic from the bits:** 800 random lorries of 1 to 9 axles, on eight choices of filter and
+  window. Each got one ticket, within 12 kg except with a window of 2 (gap 8).
+- **A sensor line that sticks** at zeros, ones or both in turn, for 1 ms to 3 s, with the deck empty
+  and laden.
+
+### More gaps for the owner to decide
+
+Each follows the rules as they're written. Gaps 8 to 10 use the README's example, and its lorry of
+31,985 kg. Gaps 11 and 12 use the settings of TICKET.md's cases.
+
+8. **A window of 2 can put too much on a ticket, even when it lasts a second.** Use 3 stages, a ratio
+   of 500,000, a window of 2 and no tare. That follows all of the README's advice, and a still load
+   reads within 0.2 kg. After 1,159 ms of empty deck, `Lorry { axles_kg: [20_000] }` gets a ticket
+   for 20,140 kg. For three lorries at 500 arrival times each, 60 tickets were more than a division
+   out. With a second made of 3 or 4 counts, none was. Should the README ask for more than 2?
+9. **A fault on an empty deck gets a ticket, and uses up the next lorry's tare.** Enter the tare,
+   and give 3 s of empty deck, half a second of zero bits, 3 s of empty deck and then the lorry.
+   Ticket 1 is "Sensor fault", and the lorry's has tare 0 and net 31,980, where its load was 19,480.
+   NOTES.md says that a fault doesn't start a visit, and its counts of 0 don't. But the filter
+   overshoots to 269,425 on each side of them, which does. One millisecond of ones also takes the
+   tare, with "Unsettled" and no fault displayed.
+10. **The next lorry's tare can go on the last lorry's ticket.** Enter 8,000 at any time up to 3 s
+    after the lorry's last axle is off. The deck is empty but still ringing, so the lorry gets tare
+    8,000 and net 23,980, in place of 12,500 and 19,480. The next one, of 17,500 kg, gets no tare.
+11. **A restart loses the tracked zero, and repeats the ticket numbers.** There's no call to read or
+    restore either. Track every count from 200,001 to 203,780, and a lorry of 43,700 kg gets ticket 1
+    for 43,700. A new indicator on the same wet deck never catches up, and gives that lorry ticket 1
+    again, for 44,080. At 204,320 it gives none. An unattended bridge meets this at a power cut.
+12. **The zero key works during a visit.** Give 211,000 ×3, which is a car of 1,100 kg, and press
+    it. Then 211,000 ×3, 200,000 ×3, 637,000 ×3 and 200,000 ×3 give the car its ticket while it's
+    still on the deck, and a lorry of 43,700 kg one for 42,600. That's gap 1 by another road.

@@ -1,10 +1,7 @@
 # Notes
 
 ## Open questions
-- May zero tracking go past 2% of the capacity? The ticket gives it no limit, but rule 9 does, and
-  without one a slow enough load of any size would be hidden. So tracking shares the zero key's 2%.
-  At 60 tonnes that's 1,200 kg, or 22 mm of rain on an 18 by 3 metre deck. Any more shows on the
-  display and the tickets, and tickets stop at about 29 mm, until the deck is cleared.
+None.
 
 ## Rules that must always hold
 1. Every weight is exactly what the slow version gives, with moving sums too wide to overflow,
@@ -24,7 +21,7 @@
 9. However often I zero the indicator, it never hides more than 2% of the capacity. That includes
    what tracking hides.
 10. No counts or keys crash the indicator or make its memory grow.
-11. If I never turn tracking on, every display and ticket is as it was before there was tracking.
+11. Tracking changes nothing unless it's turned on.
 12. Tracking never moves the zero while a visit is under way, or by as much as half a division at
     once.
 

@@ -389,3 +389,76 @@ test "tracking doesn't catch up with half a division that a lorry leaves behind"
   expect indicator.ticket_after([thrice(600_000), thrice(200_100)]) == weighed(1, 40_000, 0, 40_000)
   expect indicator.grosses([200_100; 30]) == [20; 30]
 }
+
+// This weighs 43,700 kg.
+const lorry: List<Int> = [637_000, 637_000, 637_000]
+
+// Returns each ticket that those counts issue, as it's printed.
+fn Indicator.printed(edit self, runs: [List<Int>]) -> List<Text> {
+  runs.flat_map(run => run).filter_map(count => @push(count).1).map(ticket => "{ticket}")
+}
+
+// Tracking has followed 1,200 kg of mud, which has then been swept off.
+fn swept() -> Indicator {
+  var indicator = tracking()
+  _ = indicator.displays(creep(200_000, 212_000) + [212_000; 9] + empty)
+  indicator
+}
+
+test "a ticket says what the empty deck read, even if that was an underload" {
+  var indicator = swept()
+  expect indicator.printed([lorry, empty])
+    == ["Ticket 1: gross 42500 kg, tare 0 kg, net 42500 kg, empty deck read -1200 kg"]
+}
+
+test "a ticket doesn't mention an empty deck that was then zeroed" {
+  var indicator = swept()
+  indicator.set_zero()
+  expect indicator.printed([lorry, empty]) == ["Ticket 1: gross 43700 kg, tare 0 kg, net 43700 kg"]
+}
+
+test "zeroing under a car shows on the next lorry's ticket" {
+  var indicator = Indicator.new(usual)
+  _ = indicator.displays([211_000; 3])
+  indicator.set_zero()
+  expect indicator.printed([thrice(211_000), empty, lorry, empty]) == [
+    "Ticket 1: gross 1100 kg, tare 0 kg, net 1100 kg",
+    "Ticket 2: gross 42600 kg, tare 0 kg, net 42600 kg, empty deck read -1100 kg",
+  ]
+}
+
+test "zeroing during a visit doesn't change what its empty deck read" {
+  var indicator = Indicator.new(usual)
+  _ = indicator.displays(thrice(199_000) + thrice(211_000))
+  indicator.set_zero()
+  expect indicator.printed([[211_000]])
+    == ["Ticket 1: gross 1100 kg, tare 0 kg, net 1100 kg, empty deck read -100 kg"]
+}
+
+test "a fault, a moving reading and a refused zero don't change what the empty deck read" {
+  var indicator = Indicator.new(usual)
+  _ = indicator.displays(thrice(187_000))
+  expect indicator.set_zero() fails :out_of_range
+  expect indicator.printed([[0, 200_000], lorry, empty])
+    == ["Ticket 1: gross 43700 kg, tare 0 kg, net 43700 kg, empty deck read -1300 kg"]
+}
+
+test "the empty deck's reading is the rounded gross from before the visit" {
+  var indicator = Indicator.new(usual)
+  expect indicator.printed([thrice(200_100), thrice(637_100), empty, lorry, empty]) == [
+    "Ticket 1: gross 43720 kg, tare 0 kg, net 43720 kg, empty deck read 20 kg",
+    "Ticket 2: gross 43700 kg, tare 0 kg, net 43700 kg",
+  ]
+
+  indicator = Indicator.new(usual)
+  expect indicator.printed([thrice(200_099), lorry, thrice(203_000)])
+    == ["Ticket 1: gross 43700 kg, tare 0 kg, net 43700 kg"]
+}
+
+test "the reading that ends one visit is the next one's empty deck" {
+  var indicator = Indicator.new(usual)
+  expect indicator.printed([lorry, thrice(203_000), lorry, empty]) == [
+    "Ticket 1: gross 43700 kg, tare 0 kg, net 43700 kg",
+    "Ticket 2: gross 43700 kg, tare 0 kg, net 43700 kg, empty deck read 300 kg",
+  ]
+}

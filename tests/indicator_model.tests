@@ -12,6 +12,8 @@ type Model {
   counts: List<Int> = [],
   // A sensor fault is none. The list is empty between visits.
   visit: List<Seen?> = [],
+  // These are the steady grosses outside visits, with a 0 wherever the empty deck was zeroed.
+  empty_decks: List<Int> = [],
   tickets: List<Ticket> = [],
   is_tracking: Bool = false,
   // These are the levels of tracking's run so far.
@@ -65,7 +67,11 @@ fn Model.push(edit self, count: Int) -> (Display, Ticket?) {
 
   if @is_tracking and kg == 0 and level is some(steady) { @track(steady) } else { @run = [] }
 
-  if @visit.is_empty() and kg < 20 * division { return (display, none) }
+  if @visit.is_empty() and kg < 20 * division {
+    if is_steady { @empty_decks.push(kg) }
+    return (display, none)
+  }
+
   if kg >= 20 * division or not is_steady {
     @visit.push(Seen { kg, is_steady })
     return (display, none)
@@ -73,6 +79,7 @@ fn Model.push(edit self, count: Int) -> (Display, Ticket?) {
 
   @tickets.push(Ticket { number: @tickets.size + 1, outcome: @outcome() })
   @visit = []
+  @empty_decks.push(kg)
   @tare_kg = 0
   (display, @tickets.last())
 }
@@ -86,7 +93,9 @@ fn Model.outcome(self) -> Outcome {
 
   gross_kg = steady.max() else return :unsettled
   if all.any(seen => 10 * (seen.kg - gross_kg) > gross_kg) { return :unsettled }
-  :weighed(Weighing { gross_kg, tare_kg: @tare_kg, net_kg: gross_kg - @tare_kg })
+
+  empty_deck_kg = @empty_decks.last() else 0
+  :weighed(Weighing { gross_kg, tare_kg: @tare_kg, net_kg: gross_kg - @tare_kg, empty_deck_kg })
 }
 
 fn Model.would_hide_too_much(self, level: Int) -> Bool {
@@ -98,6 +107,7 @@ fn Model.set_zero(edit self) -> Bool {
   level = @steady_level() else return false
   if @would_hide_too_much(level) { return false }
   @zero = level
+  if @visit.is_empty() { @empty_decks.push(0) }
   true
 }
 
@@ -230,7 +240,10 @@ test "those comparisons reach every kind of ticket" {
   uses_tracking = each(false, true)
   models = List.filled_by(20, seed => compare(seed, uses_tracking))
   outcomes = models.flat_map(model => model.tickets.map(ticket => ticket.outcome))
-  expect outcomes.count(outcome => outcome is :weighed(_)) >= 10
+  for sign in -1..=1 {
+    expect outcomes.count(each => each is :weighed(got) and got.empty_deck_kg.sign() == sign) >= 10
+  }
+
   for kind in [Outcome.sensor_fault, :overload, :unsettled] {
     expect outcomes.count(outcome => outcome == kind) >= 10
   }

@@ -105,3 +105,40 @@ spec fn is_gentle(step: Step, settings: Settings) -> Bool {
   not step.is_in_visit
     and 2 * step.counts.abs() * settings.test_load_kg < settings.division_kg * span
 }
+
+// What a ticket says that the empty deck read, and what it really did.
+data Deck { told_kg: Int, read_kg: Int }
+
+// Whatever the counts and keys, a ticket with weights gives the deck's last steady gross between
+// visits, unless the deck was then zeroed.
+fn tickets_tell_of_the_deck(settings: Settings, actions: [Action]) -> List<Deck> {
+  claim if succeeds {
+    every deck in result { deck.told_kg == deck.read_kg }
+  }
+
+  var indicator = Indicator.new(settings), decks = List<Deck>(), read_kg = 0
+  for action in actions {
+    invariant every deck in decks { deck.told_kg == deck.read_kg }
+
+    match action {
+      :zero => {
+        indicator.set_zero() catch _ { continue }
+        if indicator.visit is none { read_kg = 0 }
+      }
+      :tare(kg) => indicator.set_tare(kg) catch _ {}
+      :tracking(is_on) => indicator.set_zero_tracking(is_on)
+      :count(count) => {
+        zero = indicator.zero
+        if indicator.push(count).1?.outcome is some(:weighed(weighing)) {
+          decks.push(Deck { told_kg: weighing.empty_deck_kg, read_kg })
+        }
+
+        if indicator.visit is none and indicator.steady_level is some(level) {
+          read_kg = indicator.scale.gross(level, zero)
+        }
+      }
+    }
+  }
+
+  decks
+}

@@ -7,7 +7,14 @@ import ./scale { Gross, Scale, Tare }
 // What the indicator makes of a count. An overload or an underload still has a gross.
 pub type Reading = sensor_fault | moving(Gross) | steady(Gross)
 
-pub data Weighing { gross_kg: Int, tare_kg: Int, net_kg: Int }
+pub data Weighing {
+  gross_kg: Int,
+  tare_kg: Int,
+  net_kg: Int,
+  // This is the last steady gross before the visit, or 0 if there was none or it was then zeroed.
+  empty_deck_kg: Int = 0,
+}
+
 pub type Outcome = weighed(Weighing) | sensor_fault | overload | unsettled
 
 // A gross of this many divisions means that something is on the deck.

@@ -24,6 +24,8 @@ None.
 11. Tracking changes nothing unless it's turned on.
 12. Tracking never moves the zero while a visit is under way, or by as much as half a division at
     once.
+13. A ticket with weights always tells me if the deck was last steady away from 0 before its visit,
+    unless I then zeroed it.
 
 ## Other rules
 - A level that's exactly halfway between two counts rounds up.
@@ -38,7 +40,8 @@ None.
 - An overload or an underload still has a gross, and can be steady. So an overload starts a visit,
   a steady underload ends one, and the zero key can take a steady underload that's in its range.
 - A sensor fault neither starts nor ends a visit.
-- The zero key doesn't restart the window, or change what the visit has seen so far.
+- The zero key doesn't restart the window, or change what the visit has seen so far, including
+  what its empty deck read.
 - Every kind of ticket takes a number and clears the tare.
 - The count that ends a visit still displays the lorry's tare, and the next count doesn't.
 - The 2% that zeroing may hide is measured before rounding. So with rounding, zeroing can lower the

@@ -119,7 +119,13 @@ A refusal prints as its reason, and a refused zero or tare changes nothing.
   2. "Overload", if it had a steady overload.
   3. "Unsettled", if it had no steady gross before its end, or any gross more than a tenth above its
      heaviest steady one. The lorry may have stood only partly on.
-  4. The heaviest steady gross, the tare now in force, and the net.
+  4. The heaviest steady gross, the tare now in force, the net, and what the empty deck read.
+- **What the empty deck read** is the last steady gross before the visit, even an underload's. It's
+  0 if there was none, or if the zero key was accepted between that reading and the visit's start.
+  Programs read it as the weighing's `empty_deck_kg`. Unless it's 0, the printed ticket ends with
+  it, as a warning that the weights may be out by that much:
+
+      Ticket 1: gross 42500 kg, tare 0 kg, net 42500 kg, empty deck read -1200 kg
 
 ### Following rain and mud
 
@@ -141,8 +147,8 @@ leaves the zero where it is. Tracking goes by the gross, and leaves a tare alone
 - **It doesn't catch up with half a division or more,** such as mud that drops off a lorry, or rain
   that falls during a long visit. The empty deck then no longer shows 0, so tracking waits until it
   does, or until someone presses the zero key. Likewise, if tracked mud is swept off all at once,
-  the deck reads below nought and tickets are that much too light. So press the zero key after
-  clearing the deck.
+  the deck reads below nought and tickets are that much too light, though they say what it read. So
+  press the zero key after clearing the deck.
 - **It needs a division to span more than two counts,** or even one count is too large a step.
 
 ### Choosing the window
@@ -293,6 +299,8 @@ Proved of the indicator (indicator.stet and weighing/), for all settings, counts
 - **Every visit that ends gets exactly one ticket,** and nothing else issues one. It has the next
   number, is the first of the four kinds that applies, and clears the tare.
 - **A ticket's gross was displayed as steady during that visit.**
+- **A ticket with weights gives what the empty deck read,** as defined above. That the printed
+  ticket shows it is only tested.
 - **Zeroing never hides more than 2% of the capacity,** however often it's done, by the key or by
   tracking. A displayed gross differs from what it would be with no zeroing or rounding by at most
   that 2%, plus half a division.

@@ -10,7 +10,7 @@ must only panic explicitly
 
 part weighing/proofs
 
-import ./weighing/scale { Count, Scale, Tare }
+import ./weighing/scale { Count, Gross, Scale, Tare }
 import ./weighing/visit { Reading, Visit, is_outcome }
 import ./weighing/window { Window, are_steady, is_mean }
 
@@ -27,8 +27,10 @@ pub data Ticket { number: Int, outcome: Outcome }
 Ticket is Shown {
   fn text(self) -> Text {
     outcome = match @outcome {
-      :weighed(weighing) =>
-        "gross {weighing.gross_kg} kg, tare {weighing.tare_kg} kg, net {weighing.net_kg} kg"
+      :weighed(Weighing { gross_kg, tare_kg, net_kg, empty_deck_kg }) => {
+        warning = if empty_deck_kg == 0 { "" } else { ", empty deck read {empty_deck_kg} kg" }
+        "gross {gross_kg} kg, tare {tare_kg} kg, net {net_kg} kg{warning}"
+      }
       :sensor_fault => "Sensor fault"
       :overload => "Overload"
       :unsettled => "Unsettled"
@@ -71,6 +73,8 @@ pub type Indicator {
   tickets_issued: Int,
   // This is the latest reading's level, or none if that wasn't steady.
   steady_level: Count?,
+  // This is the last steady gross, or 0 if there's been none since the start or the zero key.
+  last_steady_kg: Gross,
   // This is every count so far. Only the proofs keep it.
   counts: ProofOnly<List<Int>>,
 }
@@ -134,6 +138,27 @@ spec fn Indicator.has_followed(self, reading: Reading, issued: Ticket?, before: 
     and @visit_readings() == if is_visit { seen + [reading] } else { [] }
 }
 
+// Returns what the empty deck read before this visit, or before one that started now.
+spec fn Indicator.empty_deck_kg(self) -> Int {
+  if @visit is some(current) { current.empty_deck_kg } else { @last_steady_kg }
+}
+
+// Says what a reading does to the empty deck's reading, and that a ticket gives the one from
+// before.
+spec fn Indicator.has_read_deck(
+  self,
+  reading: Reading,
+  issued: Ticket?,
+  before: Indicator,
+) -> Bool {
+  read_kg = before.empty_deck_kg()
+  if issued?.outcome is some(:weighed(weighing)) and weighing.empty_deck_kg != read_kg {
+    return false
+  }
+
+  @empty_deck_kg() == if @visit is none and reading is :steady(kg) { kg } else { read_kg }
+}
+
 // Says what a reading does to tracking's run and the zero, given how they were before.
 spec fn Indicator.has_tracked(self, reading: Reading, before: Indicator) -> Bool {
   if not before.is_tracking { return @run == before.run and @zero == before.zero }
@@ -150,7 +175,7 @@ pub fn Indicator.new(settings: Settings) -> Indicator fails Refusal {
   claim if succeeds { result.scale.has_settings(settings) and result.counts == [] }
   claim if succeeds { result.zero == settings.empty_count and result.tare_kg == 0 }
   claim if succeeds { result.visit_readings() == [] and result.tickets_issued == 0 }
-  claim if succeeds { not result.is_tracking }
+  claim if succeeds { not result.is_tracking and result.empty_deck_kg() == 0 }
   claim never allocates
 
   checked = Scale.new(settings)
@@ -164,6 +189,7 @@ pub fn Indicator.new(settings: Settings) -> Indicator fails Refusal {
     visit: none,
     tickets_issued: 0,
     steady_level: none,
+    last_steady_kg: 0,
     counts: proof_only([]),
   }
 }
@@ -174,6 +200,7 @@ pub fn Indicator.push(edit self, count: Int) -> (Display, Ticket?) {
   claim @counts == old @counts + [count], @scale == old @scale, @is_tracking == old @is_tracking
   claim (old self).shows(@reading(count, old @zero), result.0)
   claim @has_followed(@reading(count, old @zero), result.1, old self)
+  claim @has_read_deck(@reading(count, old @zero), result.1, old self)
   claim @has_tracked(@reading(count, old @zero), old self)
 
   // Wherever the zero is, the gross is within 2% of the capacity of what the calibration makes of
@@ -215,7 +242,8 @@ fn Indicator.display(self, reading: Reading) -> Display {
 }
 
 fn Indicator.follow_visit(edit self, reading: Reading) -> Ticket? {
-  if @visit is none and reading.starts_visit(@scale) { @visit = Visit.new() }
+  if @visit is none and reading.starts_visit(@scale) { @visit = Visit.new(@last_steady_kg) }
+  if reading is :steady(kg) { @last_steady_kg = kg }
 
   if not reading.ends_visit(@scale) {
     if edit @visit is some(current) { current.add(reading) }
@@ -256,12 +284,14 @@ pub fn Indicator.set_zero_tracking(edit self, is_on: Bool) {
 pub fn Indicator.set_zero(edit self) fails ZeroRefusal {
   claim succeeds == (old @steady_level is some(level) and @is_near_empty(level))
   claim if succeeds { @steady_level == @zero } else { @zero == old @zero }
-  claim identical(self, Indicator { ..old self, zero: @zero })
+  claim @last_steady_kg == if succeeds { 0 } else { old @last_steady_kg }
+  claim identical(self, Indicator { ..old self, zero: @zero, last_steady_kg: @last_steady_kg })
   claim never allocates
 
   level = @steady_level else fail :not_steady
   if not @scale.is_in_zero_range(level) { fail :out_of_range }
   @zero = level
+  @last_steady_kg = 0
 }
 
 // Enters a tare, which replaces any earlier one.

@@ -36,8 +36,14 @@ fn Indicator.ticket_after(edit self, runs: [List<Int>]) -> Ticket? {
 
 fn thrice(count: Int) -> List<Int> { [count, count, count] }
 
-fn weighed(number: Int, gross_kg: Int, tare_kg: Int, net_kg: Int) -> Ticket {
-  Ticket { number, outcome: :weighed(Weighing { gross_kg, tare_kg, net_kg }) }
+fn weighed(
+  number: Int,
+  gross_kg: Int,
+  tare_kg: Int,
+  net_kg: Int,
+  empty_deck_kg: Int = 0,
+) -> Ticket {
+  Ticket { number, outcome: :weighed(Weighing { gross_kg, tare_kg, net_kg, empty_deck_kg }) }
 }
 
 test "a first count is rounded, or is out of range, and isn't steady" {
@@ -381,7 +387,8 @@ test "a slow load is taken for rain, and tickets are light once it's suddenly go
   var indicator = tracking()
   expect indicator.grosses(creep(200_000, 202_000) + [202_000; 6]).all(kg => kg == 0)
   expect indicator.grosses([200_000; 30]) == [-200; 30]
-  expect indicator.ticket_after([thrice(600_000), empty]) == weighed(1, 39_800, 0, 39_800)
+  expect indicator.ticket_after([thrice(600_000), empty])
+    == weighed(1, 39_800, 0, 39_800, empty_deck_kg: -200)
 }
 
 test "tracking doesn't catch up with half a division that a lorry leaves behind" {

@@ -34,10 +34,10 @@ fn main() -> u8 {
     }
   }
 
-  // The last 1,000 kg were past the 2%, so they go on the ticket.
+  // The last 1,000 kg were past the 2%, so they go on the ticket, which says so.
   loaded = hold(edit indicator, 21_000 + 999_000, settings.window).1
   tickets = loaded + hold(edit indicator, 21_000, settings.window).1
-  weighing = Weighing { gross_kg: 1_000_000, tare_kg: 0, net_kg: 1_000_000 }
+  weighing = Weighing { gross_kg: 1_000_000, tare_kg: 0, net_kg: 1_000_000, empty_deck_kg: 1_000 }
   if tickets != [Ticket { number: 1, outcome: :weighed(weighing) }] {
     Log.line("the lorry didn't get one ticket for 1,000,000 kg")
     return 1

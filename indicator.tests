@@ -469,3 +469,47 @@ test "the reading that ends one visit is the next one's empty deck" {
     "Ticket 2: gross 43700 kg, tare 0 kg, net 43700 kg, empty deck read 300 kg",
   ]
 }
+
+// This weighs 17,500 kg.
+const van: List<Int> = [375_000, 375_000, 375_000]
+
+fn tared() -> Indicator {
+  var indicator = Indicator.new(usual)
+  indicator.set_tare(12_500)
+  indicator
+}
+
+test "a tare that's entered while the empty deck is still ringing is the next lorry's" {
+  var indicator = tared()
+  _ = indicator.displays(lorry + [200_000])
+  indicator.set_tare(8_000)
+  expect indicator.displays([200_000])
+    == [:weights(Weights { gross_kg: 0, net_kg: -8_000, is_steady: false })]
+  expect indicator.ticket_after([[200_000]]) == weighed(1, 43_700, 12_500, 31_200)
+  expect indicator.ticket_after([van, empty]) == weighed(2, 17_500, 8_000, 9_500)
+  expect indicator.ticket_after([lorry, empty]) == weighed(3, 43_700, 0, 43_700)
+}
+
+test "a tare that's entered before the lorry's last steady reading is its own" {
+  var indicator = tared()
+  _ = indicator.displays(lorry)
+  indicator.set_tare(8_000)
+  expect indicator.ticket_after([[637_000], empty]) == weighed(1, 43_700, 8_000, 35_700)
+  expect indicator.ticket_after([van, empty]) == weighed(2, 17_500, 0, 17_500)
+}
+
+test "a tare that's entered after that reading stays in force, even if it's the same amount" {
+  var indicator = tared()
+  _ = indicator.displays(lorry)
+  indicator.set_tare(12_500)
+  expect indicator.ticket_after([empty]) == weighed(1, 43_700, 12_500, 31_200)
+  expect indicator.ticket_after([van, empty]) == weighed(2, 17_500, 12_500, 5_000)
+}
+
+test "a tare that's refused after that reading doesn't keep the old one in force" {
+  var indicator = tared()
+  _ = indicator.displays(lorry)
+  expect indicator.set_tare(8_010) fails :not_whole_divisions
+  expect indicator.ticket_after([empty]) == weighed(1, 43_700, 12_500, 31_200)
+  expect indicator.ticket_after([van, empty]) == weighed(2, 17_500, 0, 17_500)
+}

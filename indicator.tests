@@ -513,3 +513,20 @@ test "a tare that's refused after that reading doesn't keep the old one in force
   expect indicator.ticket_after([empty]) == weighed(1, 43_700, 12_500, 31_200)
   expect indicator.ticket_after([van, empty]) == weighed(2, 17_500, 0, 17_500)
 }
+
+test "a glitch on an empty deck gets a ticket, but leaves the tare for the lorry" {
+  glitches: List<(List<Int>, Outcome)> = [
+    ([211_000, 0, 211_000], :sensor_fault),
+    ([211_000], :unsettled),
+  ]
+  (glitch, outcome) = each(glitches)
+  var indicator = tared()
+  expect indicator.ticket_after([empty, glitch, empty]) == Ticket { number: 1, outcome }
+  expect indicator.ticket_after([lorry, empty]) == weighed(2, 43_700, 12_500, 31_200)
+}
+
+test "a fault under a lorry that stood steady uses up its tare" {
+  var indicator = tared()
+  expect indicator.ticket_after([lorry, [0], empty]) == Ticket { number: 1, outcome: :sensor_fault }
+  expect indicator.ticket_after([lorry, empty]) == weighed(2, 43_700, 0, 43_700)
+}

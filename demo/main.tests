@@ -38,3 +38,20 @@ test "a capacity as high as the sensor's saturation hides an overload, as the RE
   var bridge = Weighbridge.new(Settings { ..settings, capacity_kg: 100_000 })
   expect bridge.tickets(too_heavy) == ["Ticket 1: gross 100000 kg, tare 0 kg, net 100000 kg"]
 }
+
+// Returns the tickets that those bits issue.
+fn Weighbridge.tickets_from(edit self, bits: [u8]) -> List<Text> {
+  @filter.push(bits).filter_map(count => @indicator.push(count).1).map(ticket => "{ticket}")
+}
+
+test "a sensor that drops out on an empty deck leaves the tare for the lorry" {
+  second = simulator.bits_per_second / 8
+  var bridge = Weighbridge.new(settings)
+  bridge.indicator.set_tare(12_500)
+  before = bridge.sensor.sample(grams: 0, byte_count: 3 * second)
+  after = bridge.sensor.sample(grams: 0, byte_count: 3 * second)
+  expect bridge.tickets_from(before + List.filled(second / 2, u8(0)) + after)
+    == ["Ticket 1: Sensor fault"]
+  expect bridge.tickets(Lorry { axles_kg: [6_850, 6_920, 9_140, 9_075] })
+    == ["Ticket 2: gross 31980 kg, tare 12500 kg, net 19480 kg"]
+}

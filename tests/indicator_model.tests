@@ -3,12 +3,16 @@
 import random
 import decimator/indicator { Display, Indicator, Outcome, Settings, Ticket, Weighing, Weights }
 
-data Seen { kg: Int, is_steady: Bool }
+// A reading in a visit, with the tare that was in force, and how many had been accepted by then.
+data Seen { kg: Int, is_steady: Bool, tare_kg: Int, tares_accepted: Int }
 
 type Model {
   settings: Settings,
   zero: Int,
   tare_kg: Int = 0,
+  tares_accepted: Int = 0,
+  // This is the tare that each ticket left in force.
+  tares_left: List<Int> = [],
   counts: List<Int> = [],
   // A sensor fault is none. The list is empty between visits.
   visit: List<Seen?> = [],
@@ -73,15 +77,20 @@ fn Model.push(edit self, count: Int) -> (Display, Ticket?) {
   }
 
   if kg >= 20 * division or not is_steady {
-    @visit.push(Seen { kg, is_steady })
+    @visit.push(Seen { kg, is_steady, tare_kg: @tare_kg, tares_accepted: @tares_accepted })
     return (display, none)
   }
 
   @tickets.push(Ticket { number: @tickets.size + 1, outcome: @outcome() })
+  if @last_steady() is some(seen) and seen.tares_accepted == @tares_accepted { @tare_kg = 0 }
+  @tares_left.push(@tare_kg)
   @visit = []
   @empty_decks.push(kg)
-  @tare_kg = 0
   (display, @tickets.last())
+}
+
+fn Model.last_steady(self) -> Seen? {
+  @visit.filter_map(seen => seen).filter(seen => seen.is_steady).last()
 }
 
 fn Model.outcome(self) -> Outcome {
@@ -94,8 +103,9 @@ fn Model.outcome(self) -> Outcome {
   gross_kg = steady.max() else return :unsettled
   if all.any(seen => 10 * (seen.kg - gross_kg) > gross_kg) { return :unsettled }
 
+  tare_kg = @last_steady()?.tare_kg else panic("the gross was steady")
   empty_deck_kg = @empty_decks.last() else 0
-  :weighed(Weighing { gross_kg, tare_kg: @tare_kg, net_kg: gross_kg - @tare_kg, empty_deck_kg })
+  :weighed(Weighing { gross_kg, tare_kg, net_kg: gross_kg - tare_kg, empty_deck_kg })
 }
 
 fn Model.would_hide_too_much(self, level: Int) -> Bool {
@@ -132,6 +142,7 @@ fn Model.set_zero_tracking(edit self, is_on: Bool) {
 fn Model.set_tare(edit self, kg: Int) -> Bool {
   if kg < 0 or kg > @settings.capacity_kg or kg % @settings.division_kg != 0 { return false }
   @tare_kg = kg
+  @tares_accepted += 1
   true
 }
 
@@ -254,4 +265,17 @@ test "those comparisons have tracking go up, go down, and stop at the 2%" {
   expect steps.count(step => step is some(counts) and counts > 0) >= 10
   expect steps.count(step => step is some(counts) and counts < 0) >= 10
   expect steps.count(step => step is none) >= 10
+}
+
+test "those comparisons have weighings and unsettled visits that leave a tare in force" {
+  var outcomes = List<Outcome>()
+  for seed in 0..60 {
+    model = compare(seed, uses_tracking: false)
+    for at, ticket in model.tickets {
+      if model.tares_left[at] > 0 { outcomes.push(ticket.outcome) }
+    }
+  }
+
+  expect outcomes.count(outcome => outcome is :weighed(_)) >= 10
+  expect outcomes.count(outcome => outcome is :unsettled) >= 10
 }

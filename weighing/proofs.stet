@@ -143,3 +143,46 @@ fn tickets_tell_of_the_deck(settings: Settings, actions: [Action]) -> List<Deck>
 
   decks
 }
+
+// Whatever the counts and keys, a tare is never put on a ticket, or cleared, unless a load has
+// stood steady while it was in force, and since the last ticket. Returns whether one had, each
+// time.
+fn tares_wait_for_a_load(settings: Settings, actions: [Action]) -> List<Bool> {
+  claim if succeeds { not result.has(false) }
+
+  var indicator = Indicator.new(settings), had_loads = List<Bool>()
+
+  // The last load stood under this tare, which is still in force if no other has been accepted.
+  var loaded_kg: Int? = none, is_in_force = false
+  for action in actions {
+    invariant not had_loads.has(false)
+
+    match action {
+      :zero => indicator.set_zero() catch _ {}
+      :tare(kg) => {
+        indicator.set_tare(kg) catch _ { continue }
+        is_in_force = false
+      }
+      :tracking(is_on) => indicator.set_zero_tracking(is_on)
+      :count(count) => {
+        tare_kg = indicator.tare_kg
+        (_, issued) = indicator.push(count)
+        if issued?.outcome is some(:weighed(weighing)) {
+          had_loads.push(loaded_kg == weighing.tare_kg)
+        }
+
+        if indicator.tare_kg != tare_kg { had_loads.push(is_in_force) }
+
+        if issued is not none {
+          loaded_kg = none
+          is_in_force = false
+        } else if indicator.visit is not none and indicator.steady_level is not none {
+          loaded_kg = tare_kg
+          is_in_force = true
+        }
+      }
+    }
+  }
+
+  had_loads
+}

@@ -26,6 +26,7 @@ None.
     once.
 13. A ticket with weights always tells me if the deck was last steady away from 0 before its visit,
     unless I then zeroed it.
+14. A tare is never put on a ticket, or cleared, unless a load stood steady while it was in force.
 
 ## Other rules
 - A level that's exactly halfway between two counts rounds up.
@@ -42,8 +43,9 @@ None.
 - A sensor fault neither starts nor ends a visit.
 - The zero key doesn't restart the window, or change what the visit has seen so far, including
   what its empty deck read.
-- Every kind of ticket takes a number and clears the tare.
-- The count that ends a visit still displays the lorry's tare, and the next count doesn't.
+- Every kind of ticket takes a number. Each kind clears the tare by the same rule, and a steady
+  overload is a steady reading for it.
+- When a visit's end clears the tare, that count still displays it, and the next count doesn't.
 - The 2% that zeroing may hide is measured before rounding. So with rounding, zeroing can lower the
   display by up to one division more than 2%.
 - A tare above the gross doesn't spoil a ticket, and the ticket's net is negative.

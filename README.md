@@ -113,13 +113,19 @@ A refusal prints as its reason, and a refused zero or tare changes nothing.
 - **No weight is displayed** for a sensor fault (a count of 0 or 1,048,575), an overload (a gross
   above the capacity plus 9 divisions) or an underload (below minus 20 divisions).
 - **A visit** starts at a gross of 20 divisions or more, and ends at the next steady gross below
-  that. Its end issues one ticket, numbered from 1, and then clears the tare. The ticket is the
-  first of these that applies:
+  that. Its end issues one ticket, numbered from 1. The ticket is the first of these that applies:
   1. "Sensor fault", if the visit had one.
   2. "Overload", if it had a steady overload.
   3. "Unsettled", if it had no steady gross before its end, or any gross more than a tenth above its
      heaviest steady one. The lorry may have stood only partly on.
-  4. The heaviest steady gross, the tare now in force, the net, and what the empty deck read.
+  4. The heaviest steady gross, the tare that was in force at the visit's last steady reading before
+     its end, the net, and what the empty deck read.
+- **The visit's end clears the tare,** unless it was accepted after that last steady reading, even
+  for the same amount. So you can enter the next lorry's while the empty deck is still ringing. The
+  display always uses the tare now in force.
+- **A visit with no steady reading before its end leaves the tare alone,** so a glitch on an empty
+  deck doesn't use it up. A lorry that never stands still leaves its tare too, so replace it, or
+  enter 0, before a different lorry comes.
 - **What the empty deck read** is the last steady gross before the visit, even an underload's. It's
   0 if there was none, or if the zero key was accepted between that reading and the visit's start.
   Programs read it as the weighing's `empty_deck_kg`. Unless it's 0, the printed ticket ends with
@@ -297,7 +303,9 @@ Proved of the indicator (indicator.stet and weighing/), for all settings, counts
   nothing. Which reason a refusal gives is only tested.
 - Each count's steadiness, level and display follow those rules.
 - **Every visit that ends gets exactly one ticket,** and nothing else issues one. It has the next
-  number, is the first of the four kinds that applies, and clears the tare.
+  number, and is the first of the four kinds that applies.
+- A ticket takes the tare, and a visit's end clears it, exactly as the rules above say. So **a tare
+  is never put on a ticket, or cleared, unless a visit had a steady reading while it was in force.**
 - **A ticket's gross was displayed as steady during that visit.**
 - **A ticket with weights gives what the empty deck read,** as defined above. That the printed
   ticket shows it is only tested.

@@ -69,6 +69,8 @@ pub type Indicator {
   // Tracking has counted this many readings in a row that were steady with a gross of 0.
   run: Size,
   tare_kg: Tare,
+  // The visit has had a steady reading since that tare was accepted, so its end will clear it.
+  is_tare_used: Bool,
   visit: Visit?,
   tickets_issued: Int,
   // This is the latest reading's level, or none if that wasn't steady.
@@ -118,24 +120,39 @@ spec fn Indicator.visit_readings(self) -> [Reading] {
   if @visit is some(current) { current.readings } else { [] }
 }
 
-// Says what a reading does to the visit, the tare and the tickets, given how they were before.
+// Returns the tare that was in force at the visit's last steady reading, if it has had one.
+spec fn Indicator.visit_tare_kg(self) -> Int { @visit?.tare_kg else 0 }
+
+// Says what a reading does to the visit and the tickets, given how they were before.
 spec fn Indicator.has_followed(self, reading: Reading, issued: Ticket?, before: Indicator) -> Bool {
   seen = before.visit_readings()
   least_kg = 20 * @scale.division_kg
   if seen.size > 0 and reading is :steady(kg) and kg < least_kg {
     return issued is some(ticket)
       and ticket.number == before.tickets_issued + 1
-      and is_outcome(ticket.outcome, seen, before.tare_kg, @scale)
+      and is_outcome(ticket.outcome, seen, before.visit_tare_kg(), @scale)
       and @tickets_issued == ticket.number
-      and @tare_kg == 0
       and @visit_readings() == []
   }
 
   is_visit = seen.size > 0 or (reading is :moving(kg) | :steady(kg) and kg >= least_kg)
   issued is none
     and @tickets_issued == before.tickets_issued
-    and @tare_kg == before.tare_kg
     and @visit_readings() == if is_visit { seen + [reading] } else { [] }
+}
+
+// Says what a reading does to the tare, and to the one that the visit's ticket will take.
+spec fn Indicator.has_tared(self, reading: Reading, issued: Ticket?, before: Indicator) -> Bool {
+  if issued is not none {
+    return not @is_tare_used and @tare_kg == if before.is_tare_used { 0 } else { before.tare_kg }
+  }
+
+  if @tare_kg != before.tare_kg { return false }
+  if @visit is not none and reading is :steady(_) {
+    return @is_tare_used and @visit_tare_kg() == @tare_kg
+  }
+
+  @is_tare_used == before.is_tare_used and @visit_tare_kg() == before.visit_tare_kg()
 }
 
 // Returns what the empty deck read before this visit, or before one that started now.
@@ -173,7 +190,8 @@ spec fn Indicator.has_tracked(self, reading: Reading, before: Indicator) -> Bool
 pub fn Indicator.new(settings: Settings) -> Indicator fails Refusal {
   claim succeeds == settings.are_valid()
   claim if succeeds { result.scale.has_settings(settings) and result.counts == [] }
-  claim if succeeds { result.zero == settings.empty_count and result.tare_kg == 0 }
+  claim if succeeds { result.zero == settings.empty_count }
+  claim if succeeds { result.tare_kg == 0 and not result.is_tare_used }
   claim if succeeds { result.visit_readings() == [] and result.tickets_issued == 0 }
   claim if succeeds { not result.is_tracking and result.empty_deck_kg() == 0 }
   claim never allocates
@@ -186,6 +204,7 @@ pub fn Indicator.new(settings: Settings) -> Indicator fails Refusal {
     is_tracking: false,
     run: 0,
     tare_kg: 0,
+    is_tare_used: false,
     visit: none,
     tickets_issued: 0,
     steady_level: none,
@@ -200,6 +219,7 @@ pub fn Indicator.push(edit self, count: Int) -> (Display, Ticket?) {
   claim @counts == old @counts + [count], @scale == old @scale, @is_tracking == old @is_tracking
   claim (old self).shows(@reading(count, old @zero), result.0)
   claim @has_followed(@reading(count, old @zero), result.1, old self)
+  claim @has_tared(@reading(count, old @zero), result.1, old self)
   claim @has_read_deck(@reading(count, old @zero), result.1, old self)
   claim @has_tracked(@reading(count, old @zero), old self)
 
@@ -246,15 +266,19 @@ fn Indicator.follow_visit(edit self, reading: Reading) -> Ticket? {
   if reading is :steady(kg) { @last_steady_kg = kg }
 
   if not reading.ends_visit(@scale) {
-    if edit @visit is some(current) { current.add(reading) }
+    if edit @visit is some(current) {
+      current.add(reading, @tare_kg)
+      if reading is :steady(_) { @is_tare_used = true }
+    }
+
     return none
   }
 
   ended = try @visit.take()
   @tickets_issued += 1
-  ticket = Ticket { number: @tickets_issued, outcome: ended.outcome(@tare_kg, @scale) }
-  @tare_kg = 0
-  ticket
+  if @is_tare_used { @tare_kg = 0 }
+  @is_tare_used = false
+  Ticket { number: @tickets_issued, outcome: ended.outcome(@scale) }
 }
 
 fn Indicator.track_zero(edit self, reading: Reading) {
@@ -294,14 +318,17 @@ pub fn Indicator.set_zero(edit self) fails ZeroRefusal {
   @last_steady_kg = 0
 }
 
-// Enters a tare, which replaces any earlier one.
+// Enters a tare, which replaces any earlier one. It stays in force until the end of a visit that
+// has a steady reading after this.
 pub fn Indicator.set_tare(edit self, kg: Int) fails TareRefusal {
   claim succeeds == (0 <= kg <= @scale.capacity_kg and kg % @scale.division_kg == 0)
   claim @tare_kg == if succeeds { kg } else { old @tare_kg }
-  claim identical(self, Indicator { ..old self, tare_kg: @tare_kg })
+  claim @is_tare_used == (fails and old @is_tare_used)
+  claim identical(self, Indicator { ..old self, tare_kg: @tare_kg, is_tare_used: @is_tare_used })
   claim never allocates
 
   if kg < 0 or kg > @scale.capacity_kg { fail :out_of_range }
   if kg % @scale.division_kg != 0 { fail :not_whole_divisions }
   @tare_kg = kg
+  @is_tare_used = false
 }

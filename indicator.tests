@@ -185,15 +185,16 @@ test "a steady underload ends a visit" {
 test "zeroing during a visit can end it, and the ticket has the gross that was displayed" {
   var indicator = Indicator.new(usual)
   expect indicator.displays([210_000; 3]).last() == steady(1_000)
-  indicator.set_zero()
   indicator.set_tare(1_200)
+  _ = indicator.displays([210_000])
+  indicator.set_zero()
   expect indicator.ticket_after([[210_000]]) == weighed(1, 1_000, 1_200, -200)
 }
 
-test "any ticket clears the tare, from the next count on" {
+test "a ticket with no weight clears a tare that a load stood under, from the next count on" {
   var indicator = Indicator.new(usual)
   indicator.set_tare(1_000)
-  _ = indicator.displays([300_000, 200_000, 200_000])
+  _ = indicator.displays([300_000, 300_000, 300_000, 400_000, 200_000, 200_000])
   (display, ticket) = indicator.push(200_000)
   expect display == :weights(Weights { gross_kg: 0, net_kg: -1_000, is_steady: true })
   expect ticket == Ticket { number: 1, outcome: :unsettled }

@@ -155,7 +155,10 @@ fn tares_wait_for_a_load(settings: Settings, actions: [Action]) -> List<Bool> {
   // The last load stood under this tare, which is still in force if no other has been accepted.
   var loaded_kg: Int? = none, is_in_force = false
   for action in actions {
-    invariant not had_loads.has(false)
+    invariant not had_loads.has(false), indicator.is_tare_used == is_in_force
+    invariant every reading in indicator.visit_readings() {
+      if reading is :steady(_) { loaded_kg == indicator.visit_tare_kg() }
+    }
 
     match action {
       :zero => indicator.set_zero() catch _ {}

@@ -34,6 +34,8 @@ pub type Visit {
   // A visit starts above nought, so this can start at 0.
   heaviest_kg: Gross,
   heaviest_steady_kg: Gross?,
+  // This was in force at the last steady reading. Without one, the ticket has no use for it.
+  pub readonly tare_kg: Tare,
   // Only the proofs keep these.
   pub readonly readings: ProofOnly<List<Reading>>,
 }
@@ -85,22 +87,24 @@ pub spec fn is_settled(kg: Int, readings: [Reading]) -> Bool {
 }
 
 pub fn Visit.new(empty_deck_kg: Gross) -> Visit {
-  claim result.readings == [], result.empty_deck_kg == empty_deck_kg
+  claim result.readings == [], result.empty_deck_kg == empty_deck_kg, result.tare_kg == 0
 
   Visit {
     empty_deck_kg,
     had_fault: false,
     heaviest_kg: 0,
     heaviest_steady_kg: none,
+    tare_kg: 0,
     readings: proof_only([]),
   }
 }
 
 // Takes in each reading from the one that starts the visit, but not the one that ends it.
-pub fn Visit.add(edit self, reading: Reading) {
+pub fn Visit.add(edit self, reading: Reading, tare_kg: Tare) {
   require if reading is :steady(kg) { kg > 0 }
 
   claim @readings == old @readings + [reading], @empty_deck_kg == old @empty_deck_kg
+  claim @tare_kg == if reading is :steady(_) { tare_kg } else { old @tare_kg }
 
   @readings = proof_only(@readings + [reading])
   match reading {
@@ -109,12 +113,13 @@ pub fn Visit.add(edit self, reading: Reading) {
     :steady(kg) => {
       @heaviest_kg = max(@heaviest_kg, kg)
       @heaviest_steady_kg = max(@heaviest_steady_kg else kg, kg)
+      @tare_kg = tare_kg
     }
   }
 }
 
-pub fn Visit.outcome(self, tare_kg: Tare, scale: Scale) -> Outcome {
-  claim is_outcome(result, @readings, tare_kg, scale)
+pub fn Visit.outcome(self, scale: Scale) -> Outcome {
+  claim is_outcome(result, @readings, @tare_kg, scale)
   claim if result is :weighed(weighing) { weighing.empty_deck_kg == @empty_deck_kg }
 
   if @had_fault { return :sensor_fault }
@@ -127,8 +132,8 @@ pub fn Visit.outcome(self, tare_kg: Tare, scale: Scale) -> Outcome {
 
   :weighed(Weighing {
     gross_kg,
-    tare_kg,
-    net_kg: gross_kg - tare_kg,
+    tare_kg: @tare_kg,
+    net_kg: gross_kg - @tare_kg,
     empty_deck_kg: @empty_deck_kg,
   })
 }

@@ -532,9 +532,6 @@ test "a fault under a lorry that stood steady uses up its tare" {
   expect indicator.ticket_after([lorry, empty]) == weighed(2, 43_700, 0, 43_700)
 }
 
-// Starts again, with whatever a program could have saved.
-fn Indicator.after_power_cut(self) -> Indicator { Indicator.new(usual) }
-
 test "a restart on a wet deck keeps the zero, and carries on with the tickets' numbers" {
   var indicator = tracking()
   expect indicator.printed([
@@ -545,7 +542,7 @@ test "a restart on a wet deck keeps the zero, and carries on with the tickets' n
   ]) == ["Ticket 1: gross 43700 kg, tare 0 kg, net 43700 kg"]
   expect indicator.zero == 204_320 and indicator.tickets_issued == 1
 
-  indicator = indicator.after_power_cut()
+  indicator = indicator.after_power_cut(usual)
   expect indicator.displays([204_320; 3]) == [moving(0), moving(0), steady(0)]
   expect indicator.printed([thrice(641_320), thrice(204_320)])
     == ["Ticket 2: gross 43700 kg, tare 0 kg, net 43700 kg"]

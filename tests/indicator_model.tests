@@ -146,6 +146,18 @@ fn Model.set_tare(edit self, kg: Int) -> Bool {
   true
 }
 
+// Only the zero and the tickets outlast a power cut. The other lists that it keeps are for the
+// tests.
+fn Model.after_power_cut(self) -> Model {
+  Model {
+    settings: @settings,
+    zero: @zero,
+    tickets: @tickets,
+    tares_left: @tares_left,
+    steps: @steps,
+  }
+}
+
 fn any_settings(edit rng: random.Rng) -> Settings {
   division_kg = [1, 2, 5, 10, 20, 50, 100][rng.below(7)]
   capacity_kg = division_kg * [100, 10_000, 100 + rng.below(9_901)][rng.below(3)]
@@ -197,11 +209,16 @@ fn counts_near_zero(edit rng: random.Rng, settings: Settings, zero: Int) -> List
 }
 
 // Gives both the same counts and keys, and returns the slow version as it ends up.
-fn compare(seed: Int, uses_tracking: Bool) -> Model {
+fn compare(seed: Int, uses_tracking: Bool, has_power_cuts: Bool = false) -> Model {
   var rng = random.new(seed)
   settings = any_settings(edit rng)
   var real = Indicator.new(settings), model = Model { settings, zero: settings.empty_count }
   for _ in 0..200 {
+    if has_power_cuts and rng.below(20) == 0 {
+      real = Indicator.new(settings)
+      model = model.after_power_cut()
+    }
+
     match rng.below(if uses_tracking { 80 } else { 40 }) {
       0..=3 => expect ({
         real.set_zero()
@@ -245,6 +262,10 @@ test "the indicator agrees with the slow version" (seed: Int) {
 
 test "it still agrees as tracking is turned on and off" (seed: Int) {
   _ = compare(seed, uses_tracking: true)
+}
+
+test "it still agrees across power cuts" (seed: Int) {
+  _ = compare(seed, uses_tracking: true, has_power_cuts: true)
 }
 
 test "those comparisons reach every kind of ticket" {

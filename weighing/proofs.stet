@@ -2,13 +2,30 @@
 
 part of indicator
 
-type Action = count(Int) | zero | tare(Int) | tracking(Bool)
+type Action = count(Int) | zero | tare(Int) | tracking(Bool) | power_cut
+
+// Starts again, with whatever a program could have saved.
+fn Indicator.after_power_cut(self, settings: Settings) -> Indicator {
+  claim if succeeds {
+    result.zero == @zero and result.tickets_issued == @tickets_issued
+  }
+
+  // Wherever the key and tracking have left the zero, it's never refused.
+  claim if settings.are_valid()
+      and @scale.has_settings(settings)
+      and 0 <= @tickets_issued <= 1_000_000_000_000_000 {
+    succeeds
+  }
+
+  Indicator.new(settings)
+}
 
 // A ticket, and everything that was displayed between the previous ticket and this one.
 data Issue { ticket: Ticket, displays: List<Display> }
 
-// Whatever the counts and keys, tickets are numbered in turn from 1. A ticket's gross was displayed
-// as steady since the last ticket, and is enough to start a visit, so it belongs to this one.
+// Whatever the counts, keys and power cuts, tickets are numbered in turn from 1. A ticket's gross
+// was displayed as steady since the last ticket, and is enough to start a visit, so it belongs to
+// this one.
 fn tickets_repeat_the_display(settings: Settings, actions: [Action]) -> List<Issue> {
   claim if succeeds {
     every at, issue in result { is_honest(issue, at + 1, settings) }
@@ -30,6 +47,7 @@ fn tickets_repeat_the_display(settings: Settings, actions: [Action]) -> List<Iss
       :zero => indicator.set_zero() catch _ {}
       :tare(kg) => indicator.set_tare(kg) catch _ {}
       :tracking(is_on) => indicator.set_zero_tracking(is_on)
+      :power_cut => indicator = indicator.after_power_cut(settings)
       :count(count) => {
         (display, issued) = indicator.push(count)
         if issued is some(ticket) {
@@ -63,8 +81,8 @@ spec fn was_steady(kg: Int, displays: [Display]) -> Bool {
 // A count moved the zero this far. A visit may have been under way just before it, or just after.
 data Step { counts: Int, is_in_visit: Bool }
 
-// Whatever the counts and keys, no count moves the zero during a visit, or by as much as half a
-// division. None moves it at all unless tracking has been turned on.
+// Whatever the counts, keys and power cuts, no count moves the zero during a visit, or by as much
+// as half a division. None moves it at all unless tracking has been turned on.
 fn tracking_is_gentle(settings: Settings, actions: [Action]) -> List<Step> {
   claim if succeeds {
     every step in result { is_gentle(step, settings) }
@@ -85,6 +103,7 @@ fn tracking_is_gentle(settings: Settings, actions: [Action]) -> List<Step> {
       :zero => indicator.set_zero() catch _ {}
       :tare(kg) => indicator.set_tare(kg) catch _ {}
       :tracking(is_on) => indicator.set_zero_tracking(is_on)
+      :power_cut => indicator = indicator.after_power_cut(settings)
       :count(count) => {
         zero = indicator.zero
         was_in_visit = indicator.visit is not none
@@ -109,8 +128,8 @@ spec fn is_gentle(step: Step, settings: Settings) -> Bool {
 // What a ticket says that the empty deck read, and what it really did.
 data Deck { told_kg: Int, read_kg: Int }
 
-// Whatever the counts and keys, a ticket with weights gives the deck's last steady gross between
-// visits, unless the deck was then zeroed.
+// Whatever the counts, keys and power cuts, a ticket with weights gives the deck's last steady
+// gross between visits, unless the deck was then zeroed or the power was cut.
 fn tickets_tell_of_the_deck(settings: Settings, actions: [Action]) -> List<Deck> {
   claim if succeeds {
     every deck in result { deck.told_kg == deck.read_kg }
@@ -128,6 +147,10 @@ fn tickets_tell_of_the_deck(settings: Settings, actions: [Action]) -> List<Deck>
       }
       :tare(kg) => indicator.set_tare(kg) catch _ {}
       :tracking(is_on) => indicator.set_zero_tracking(is_on)
+      :power_cut => {
+        indicator = indicator.after_power_cut(settings)
+        read_kg = 0
+      }
       :count(count) => {
         zero = indicator.zero
         if indicator.push(count).1?.outcome is some(:weighed(weighing)) {
@@ -144,9 +167,9 @@ fn tickets_tell_of_the_deck(settings: Settings, actions: [Action]) -> List<Deck>
   decks
 }
 
-// Whatever the counts and keys, a tare is never put on a ticket, or cleared, unless a load has
-// stood steady while it was in force, and since the last ticket. Returns whether one had, each
-// time.
+// Whatever the counts, keys and power cuts, a tare is never put on a ticket, or cleared, unless a
+// load has stood steady while it was in force, and since the last ticket. Returns whether one had,
+// each time.
 fn tares_wait_for_a_load(settings: Settings, actions: [Action]) -> List<Bool> {
   claim if succeeds { not result.has(false) }
 
@@ -167,6 +190,10 @@ fn tares_wait_for_a_load(settings: Settings, actions: [Action]) -> List<Bool> {
         is_in_force = false
       }
       :tracking(is_on) => indicator.set_zero_tracking(is_on)
+      :power_cut => {
+        indicator = indicator.after_power_cut(settings)
+        is_in_force = false
+      }
       :count(count) => {
         tare_kg = indicator.tare_kg
         (_, issued) = indicator.push(count)

@@ -10,9 +10,11 @@ must only panic explicitly
 
 part weighing/proofs
 
-import ./weighing/scale { Count, Gross, Scale, Tare }
+import ./weighing/scale { Gross, Scale, Tare }
 import ./weighing/visit { Reading, Visit, is_outcome }
 import ./weighing/window { Window, are_steady, is_mean }
+
+pub type Count = scale.Count
 
 pub type Settings = scale.Settings
 pub type Refusal = scale.Refusal
@@ -61,10 +63,26 @@ TareRefusal is Shown {
   }
 }
 
+pub type RestartRefusal = zero_not_a_count | zero_out_of_range | tickets_out_of_range
+
+RestartRefusal is Shown {
+  fn text(self) -> Text {
+    match self {
+      :zero_not_a_count => "the zero must be from 1 to 1,048,574"
+      :zero_out_of_range =>
+        "the zero must be within 2% of the capacity of the calibrated empty deck"
+      :tickets_out_of_range => "the number of tickets issued must be from 0 to 10^15"
+    }
+  }
+}
+
+const max_restart_tickets = 1_000_000_000_000_000
+
 pub type Indicator {
   scale: Scale,
   window: Window,
-  zero: Count,
+  // A program saves this and tickets_issued, to restart from them after a power cut.
+  pub readonly zero: Count,
   is_tracking: Bool,
   // Tracking has counted this many readings in a row that were steady with a gross of 0.
   run: Size,
@@ -72,7 +90,7 @@ pub type Indicator {
   // The visit has had a steady reading since that tare was accepted, so its end will clear it.
   is_tare_used: Bool,
   visit: Visit?,
-  tickets_issued: Int,
+  pub readonly tickets_issued: Int,
   // This is the latest reading's level, or none if that wasn't steady.
   steady_level: Count?,
   // This is the last steady gross, or 0 if there's been none since the start or the zero key.
@@ -211,6 +229,31 @@ pub fn Indicator.new(settings: Settings) -> Indicator fails Refusal {
     last_steady_kg: 0,
     counts: proof_only([]),
   }
+}
+
+// Starts an indicator from the zero and the number of tickets that an earlier one had. All else is
+// as in a new one, so tracking is off, and there's no tare or visit.
+pub fn Indicator.restart(settings: Settings, zero: Int, tickets_issued: Int) -> Indicator
+    fails Refusal | RestartRefusal {
+  claim succeeds
+    == (settings.are_valid()
+      and 1 <= zero <= 1_048_574
+      and Indicator.new(settings).is_near_empty(zero)
+      and 0 <= tickets_issued <= 1_000_000_000_000_000)
+  claim if succeeds {
+    identical(result, Indicator { ..Indicator.new(settings), zero, tickets_issued })
+  }
+
+  claim never allocates
+
+  fresh = Indicator.new(settings)
+  level = Count.of(zero) else fail RestartRefusal.zero_not_a_count
+  if not fresh.scale.is_in_zero_range(level) { fail RestartRefusal.zero_out_of_range }
+  if tickets_issued < 0 or tickets_issued > max_restart_tickets {
+    fail RestartRefusal.tickets_out_of_range
+  }
+
+  Indicator { ..fresh, zero: level, tickets_issued }
 }
 
 // Takes in the filter's next count. Returns what to display, and a ticket if a visit has just

@@ -542,8 +542,57 @@ test "a restart on a wet deck keeps the zero, and carries on with the tickets' n
   ]) == ["Ticket 1: gross 43700 kg, tare 0 kg, net 43700 kg"]
   expect indicator.zero == 204_320 and indicator.tickets_issued == 1
 
-  indicator = indicator.after_power_cut(usual)
+  indicator = Indicator.restart(usual, indicator.zero, indicator.tickets_issued)
   expect indicator.displays([204_320; 3]) == [moving(0), moving(0), steady(0)]
   expect indicator.printed([thrice(641_320), thrice(204_320)])
     == ["Ticket 2: gross 43700 kg, tare 0 kg, net 43700 kg"]
+}
+
+test "a restart loses the visit and the tare, and tracking is off" {
+  var indicator = tracking()
+  indicator.set_tare(12_500)
+  _ = indicator.displays(lorry)
+  indicator = Indicator.restart(usual, indicator.zero, indicator.tickets_issued)
+  expect indicator.displays([200_090; 9]).last() == steady(0)
+  expect indicator.weigh_lorry() == weighed(1, 43_720, 0, 43_720)
+}
+
+test "a restart takes a zero up to 2% from the empty count, and up to 10^15 tickets" {
+  zero = each(188_000, 212_000)
+  issued = each(0, 1_000_000_000_000_000)
+  var indicator = Indicator.restart(usual, zero, issued)
+  expect indicator.ticket_after([thrice(zero + 437_000), thrice(zero)])
+    == weighed(issued + 1, 43_700, 0, 43_700)
+}
+
+test "a restart refuses any other zero or number, and wrong settings" {
+  expect Indicator.restart(usual, each(187_999, 212_001), 0) fails RestartRefusal.zero_out_of_range
+  expect Indicator.restart(
+    usual,
+    200_000,
+    each(-1, 1_000_000_000_000_001, Int.max_value()),
+  ) fails RestartRefusal.tickets_out_of_range
+  expect Indicator.restart(
+    Settings { ..usual, window: 1 },
+    200_000,
+    0,
+  ) fails Refusal.window_out_of_range
+}
+
+test "a restart refuses a zero that's a sensor fault, even within the 2%" {
+  low = Settings { ..usual, empty_count: 1 }
+  expect Indicator.restart(low, 1, 0).zero == 1
+  expect Indicator.restart(low, each(0, Int.min_value()), 0) fails RestartRefusal.zero_not_a_count
+
+  high = Settings { ..usual, empty_count: 1_048_573, test_count: 1_048_574, test_load_kg: 1 }
+  expect Indicator.restart(high, 1_048_574, 0).zero == 1_048_574
+  expect Indicator.restart(high, 1_048_575, 0) fails RestartRefusal.zero_not_a_count
+}
+
+test "a refused restart says why" {
+  expect RestartRefusal.all.map(reason => "{reason}") == [
+    "the zero must be from 1 to 1,048,574",
+    "the zero must be within 2% of the capacity of the calibrated empty deck",
+    "the number of tickets issued must be from 0 to 10^15",
+  ]
 }

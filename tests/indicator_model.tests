@@ -215,7 +215,7 @@ fn compare(seed: Int, uses_tracking: Bool, has_power_cuts: Bool = false) -> Mode
   var real = Indicator.new(settings), model = Model { settings, zero: settings.empty_count }
   for _ in 0..200 {
     if has_power_cuts and rng.below(20) == 0 {
-      real = Indicator.new(settings)
+      real = Indicator.restart(settings, real.zero, real.tickets_issued)
       model = model.after_power_cut()
     }
 

@@ -4,7 +4,7 @@ part of indicator
 
 type Action = count(Int) | zero | tare(Int) | tracking(Bool) | power_cut
 
-// Starts again, with whatever a program could have saved.
+// Starts again, from a zero and a number of tickets that were saved up to date.
 fn Indicator.after_power_cut(self, settings: Settings) -> Indicator {
   claim if succeeds {
     result.zero == @zero and result.tickets_issued == @tickets_issued
@@ -17,7 +17,7 @@ fn Indicator.after_power_cut(self, settings: Settings) -> Indicator {
     succeeds
   }
 
-  Indicator.new(settings)
+  Indicator.restart(settings, @zero, @tickets_issued)
 }
 
 // A ticket, and everything that was displayed between the previous ticket and this one.

@@ -19,7 +19,7 @@ None.
 8. Every visit that ends gets exactly one ticket, and a ticket's gross is always one that was
    displayed as steady during that visit.
 9. However often I zero the indicator, it never hides more than 2% of the capacity. That includes
-   what tracking hides.
+   what tracking hides, and a zero that I restart from.
 10. No counts or keys crash the indicator or make its memory grow.
 11. Tracking changes nothing unless it's turned on.
 12. Tracking never moves the zero while a visit is under way, or by as much as half a division at
@@ -53,3 +53,4 @@ None.
 - A run whose last level is outside the 2% moves the zero nowhere, not even to the edge of the 2%.
   It still starts afresh.
 - The reading that ends a visit counts towards a run, if its gross is 0.
+- An indicator counts on past 10^15 tickets, though it can't be restarted from such a number.

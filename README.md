@@ -94,6 +94,8 @@ It prints each display, and once the deck is empty and steady again:
 | `set_zero()` | Moves the zero to the latest level, for later readings. It fails with a `ZeroRefusal` unless that reading was steady, and within 2% of the capacity of the calibration's empty count. |
 | `set_tare(kg)` | Enters a tare. It fails with a `TareRefusal` unless that's whole divisions, from 0 to the capacity. |
 | `set_zero_tracking(is_on)` | Turns [zero tracking](#following-rain-and-mud) on or off, at any time. It's off in a new indicator. |
+| `zero`, `tickets_issued` | These fields are the zero, as a count, and the number of tickets so far. Read them at any time. |
+| `Indicator.restart(settings, zero, tickets_issued)` | Makes an indicator that [carries on from those two](#after-a-power-cut), or fails with a `Refusal` or a `RestartRefusal`. |
 
 A refusal prints as its reason, and a refused zero or tare changes nothing.
 
@@ -156,6 +158,67 @@ leaves the zero where it is. Tracking goes by the gross, and leaves a tare alone
   the deck reads below nought and tickets are that much too light, though they say what it read. So
   press the zero key after clearing the deck.
 - **It needs a division to span more than two counts,** or even one count is too large a step.
+
+### After a power cut
+
+Saving the zero and the number of tickets is your program's job. Save them whenever they change, and
+before you print a ticket, so that no number is ever printed twice. Each run of this prints the next
+ticket:
+
+```stet
+import io
+import json { Json }
+import weighbridge/decimator/indicator { Indicator, Settings }
+
+data Saved is Json { zero: Int, tickets_issued: Int }
+
+const settings = Settings {
+  division_kg: 20,
+  capacity_kg: 60_000,
+  empty_count: 262_144,
+  test_count: 524_288,
+  test_load_kg: 40_000,
+  window: 20,
+}
+
+fn start() -> Indicator {
+  bytes = io.read("indicator.json") catch e {
+    if e.reason is :missing { return Indicator.new(settings) }
+    fail e
+  }
+
+  saved = json.decode<Saved>(bytes)
+  Indicator.restart(settings, saved.zero, saved.tickets_issued)
+}
+
+fn to_save(indicator: Indicator) -> Saved {
+  Saved { zero: indicator.zero, tickets_issued: indicator.tickets_issued }
+}
+
+fn main() {
+  var indicator = start()
+  indicator.set_zero_tracking(true)
+
+  // These stand in for the filter's counts: a damp deck, a lorry, and the damp deck again.
+  for count in List.filled(40, 262_200) + List.filled(20, 524_344) + List.filled(20, 262_200) {
+    before = to_save(indicator)
+    (_, issued) = indicator.push(count)
+    after = to_save(indicator)
+    if after != before { io.save("indicator.json", json.encode(after)) }
+    if issued is some(ticket) { Console.print("{ticket}") }
+  }
+}
+```
+
+- **Save after the zero key too.** Tracking can move the zero once in every window, so if your
+  storage wears out, save its moves less often.
+- **A visit that's under way is lost,** and gets no ticket. A lorry that's still on the deck starts a
+  new one.
+- **All else is as in a new indicator,** so there's no tare, the window is empty, and tracking is off
+  until you turn it on again.
+- **A restart is refused** unless the zero is from 1 to 1,048,574 and within the zero key's 2%, and
+  the number is from 0 to 10^15. A zero belongs to its calibration, so after a new one, restart from
+  the new `empty_count`.
 
 ### Choosing the window
 
@@ -299,7 +362,7 @@ the load's share of its bits, give or take the noise and another 70 ones. A load
 100 tonnes counts as that limit.
 
 Proved of the indicator (indicator.stet and weighing/), for all settings, counts and keys:
-- Settings, zeros and tares are accepted exactly when the rules above say, and a refused key changes
+- Settings, zeros, tares and restarts are accepted exactly when the rules above say, and a refused key changes
   nothing. Which reason a refusal gives is only tested.
 - Each count's steadiness, level and display follow those rules.
 - **Every visit that ends gets exactly one ticket,** and nothing else issues one. It has the next
@@ -317,6 +380,9 @@ Proved of the indicator (indicator.stet and weighing/), for all settings, counts
 - **Tracking never moves the zero during a visit, or by as much as half a division at once.**
 - **If tracking is never turned on, only the zero key moves the zero.** Tracking has no other way to
   change a display or a ticket.
+- **A restart is a new indicator with that zero and that number of tickets.** It never refuses what
+  was read from one with the same settings, up to 10^15 tickets. So if those two are saved up to
+  date, tickets are numbered in turn across any power cuts.
 - Its state can't grow, and it never allocates. No count or key makes it panic, except that the
   ticket number would overflow after 2^63 tickets. Because of that, a program that says
   `must not panic` can't call the indicator's `push`.
@@ -339,7 +405,7 @@ Only tested:
 - In an optimized build, each loop gets through 300 million bits in under five seconds, at one or
   two settings. The times under Speed were measured by hand.
 - The indicator matches a slow version on random settings, counts and keys, with and without
-  tracking (tests/).
+  tracking, and across power cuts (tests/).
 - Tracking keeps up with steady rain, as far as the 2%, with windows of 3 and 1,000.
 - Simulated lorries get the right tickets from the bits, and a ticket prints as shown above. The
   figures for choosing a window and a filter, and the build times, were measured by hand.
@@ -348,5 +414,6 @@ Only tested:
   loads can be read.
 - A program that uses only the filter can prove that it doesn't panic. That's slow/caller_proofs.sh,
   which takes minutes, so run it by hand after changing a claim or a guard.
-- The example under "Weighing a lorry" prints that ticket in a project that adds this package.
-  That's slow/readme_example.sh, so run it by hand after changing the example or an import.
+- The example under "Weighing a lorry" prints that ticket in a project that adds this package, and
+  the one under "After a power cut" carries on from its file. That's slow/readme_example.sh, so run
+  it by hand after changing an example or an import.

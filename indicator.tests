@@ -596,3 +596,22 @@ test "a refused restart says why" {
     "the number of tickets issued must be from 0 to 10^15",
   ]
 }
+
+test "a load that wavers around 20 divisions gets one ticket" {
+  var indicator = Indicator.new(usual)
+  wavering = List.filled(4, thrice(203_900) + thrice(203_899))
+  expect indicator.ticket_after(wavering + [empty]) == weighed(1, 400, 0, 400)
+}
+
+test "a visit ends at a steady 18 divisions, and not at 19" {
+  var indicator = Indicator.new(usual)
+  expect indicator.displays(lorry + thrice(203_700)).last() == steady(380)
+  expect indicator.ticket_after([thrice(203_699)]) == weighed(1, 43_700, 0, 43_700)
+}
+
+test "a steady 19 divisions is one of the visit's steady readings, for its gross and its tare" {
+  var indicator = Indicator.new(usual)
+  indicator.set_tare(100)
+  expect indicator.ticket_after([[204_000], thrice(203_750), empty]) == weighed(1, 380, 100, 280)
+  expect indicator.displays([200_000]) == [steady(0)]
+}

@@ -55,3 +55,9 @@ test "a sensor that drops out on an empty deck leaves the tare for the lorry" {
   expect bridge.tickets(Lorry { axles_kg: [6_850, 6_920, 9_140, 9_075] })
     == ["Ticket 2: gross 31980 kg, tare 12500 kg, net 19480 kg"]
 }
+
+test "a load on the edge of starting a visit gets one ticket, however the noise takes it" {
+  var bridge = Weighbridge.new(settings)
+  expect bridge.tickets(Lorry { axles_kg: [390] })
+    == ["Ticket 1: gross 400 kg, tare 0 kg, net 400 kg"]
+}

@@ -76,7 +76,7 @@ fn Model.push(edit self, count: Int) -> (Display, Ticket?) {
     return (display, none)
   }
 
-  if kg >= 20 * division or not is_steady {
+  if kg >= 19 * division or not is_steady {
     @visit.push(Seen { kg, is_steady, tare_kg: @tare_kg, tares_accepted: @tares_accepted })
     return (display, none)
   }
@@ -181,6 +181,7 @@ fn any_counts(edit rng: random.Rng, settings: Settings, zero: Int) -> List<Int> 
   loads_kg = [
     0,
     0,
+    19 * division_kg,
     20 * division_kg,
     -20 * division_kg,
     capacity_kg / 50,

@@ -216,3 +216,55 @@ fn tares_wait_for_a_load(settings: Settings, actions: [Action]) -> List<Bool> {
 
   had_loads
 }
+
+// Whatever the counts, keys and power cuts, a visit ends more than a division below the level that
+// started it, unless the zero key was accepted during it. Returns each of those falls, in counts.
+fn visits_outlast_a_waver(settings: Settings, actions: [Action]) -> List<Int> {
+  claim if succeeds {
+    every fall in result { is_over_a_division(fall, settings) }
+  }
+
+  var indicator = Indicator.new(settings), falls = List<Int>(), first_level: Count? = none
+  for action in actions {
+    invariant indicator.scale.has_settings(settings)
+    invariant every fall in falls { is_over_a_division(fall, settings) }
+
+    // The zero hasn't moved since the visit started.
+    invariant if first_level is some(level) {
+      indicator.visit is not none
+        and indicator.run == 0
+        and indicator.scale.gross(level, indicator.zero) >= 20 * settings.division_kg
+    }
+
+    match action {
+      :zero => {
+        indicator.set_zero() catch _ { continue }
+        first_level = none
+      }
+      :tare(kg) => indicator.set_tare(kg) catch _ {}
+      :tracking(is_on) => indicator.set_zero_tracking(is_on)
+      :power_cut => {
+        indicator = indicator.after_power_cut(settings)
+        first_level = none
+      }
+      :count(count) => {
+        was_in_visit = indicator.visit is not none
+        _ = indicator.push(count)
+        level = indicator.steady_level else count
+        if indicator.visit is none {
+          if first_level is some(first) { falls.push(first - level) }
+          first_level = none
+        } else if not was_in_visit {
+          first_level = Count(level)
+        }
+      }
+    }
+  }
+
+  falls
+}
+
+spec fn is_over_a_division(counts: Int, settings: Settings) -> Bool {
+  span = settings.test_count - settings.empty_count
+  counts * settings.test_load_kg > settings.division_kg * span
+}

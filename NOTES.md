@@ -27,6 +27,7 @@ None.
 13. A ticket with weights always tells me if the deck was last steady away from 0 before its visit,
     unless I then zeroed it.
 14. A tare is never put on a ticket, or cleared, unless a load stood steady while it was in force.
+15. Unless I press the zero key, a visit never ends within one division of the level that started it.
 
 ## Other rules
 - A level that's exactly halfway between two counts rounds up.

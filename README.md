@@ -114,8 +114,9 @@ A refusal prints as its reason, and a refused zero or tare changes nothing.
   halves away from nought. The net is the gross less the tare.
 - **No weight is displayed** for a sensor fault (a count of 0 or 1,048,575), an overload (a gross
   above the capacity plus 9 divisions) or an underload (below minus 20 divisions).
-- **A visit** starts at a gross of 20 divisions or more, and ends at the next steady gross below
-  that. Its end issues one ticket, numbered from 1. The ticket is the first of these that applies:
+- **A visit** starts at a gross of 20 divisions or more, and ends at the next steady gross below 19.
+  A steady 19 during a visit is one of its steady readings. Its end issues one ticket, with the next
+  number from 1 on. The ticket is the first of these that applies:
   1. "Sensor fault", if the visit had one.
   2. "Overload", if it had a steady overload.
   3. "Unsettled", if it had no steady gross before its end, or any gross more than a tenth above its
@@ -151,7 +152,8 @@ leaves the zero where it is. Tracking goes by the gross, and leaves a tare alone
   window, or 10 kg a second in the example. It's left off the display and the tickets.
 - **It stops at 2% of the capacity** from the calibration's empty count, a limit that it shares with
   the zero key. In the example that's 1,200 kg, or 22 mm of rain. Any more goes on the display and
-  the tickets, and at 20 divisions more the tickets stop, until the deck is cleared.
+  the tickets. Once the empty deck shows 19 divisions, no visit can end, so the tickets stop until
+  it's cleared. In the example that's another 370 kg, or about 29 mm of rain in all.
 - **It doesn't catch up with half a division or more,** such as mud that drops off a lorry, or rain
   that falls during a long visit. The empty deck then no longer shows 0, so tracking waits until it
   does, or until someone presses the zero key. Likewise, if tracked mud is swept off all at once,
@@ -372,6 +374,8 @@ Proved of the indicator (indicator.stet and weighing/), for all settings, counts
 - **A ticket's gross was displayed as steady during that visit.**
 - **A ticket with weights gives what the empty deck read,** as defined above. That the printed
   ticket shows it is only tested.
+- **A visit ends more than a division below the level that started it,** unless the zero key is
+  accepted during it.
 - **Zeroing never hides more than 2% of the capacity,** however often it's done, by the key or by
   tracking. A displayed gross differs from what it would be with no zeroing or rounding by at most
   that 2%, plus half a division.
@@ -389,7 +393,7 @@ Proved of the indicator (indicator.stet and weighing/), for all settings, counts
 
 Those proofs are about counts and visits. They don't say that each lorry gets one ticket, or that a
 ticket has its true weight. Lorries can share a visit, and rain alone can start one. A load that
-wavers around 20 divisions makes several visits, and gets a ticket for each.
+wavers between 20 divisions and a steady 18 makes several visits, and gets a ticket for each.
 
 The filter's proofs rely on some large constant tables, and each build checks every entry against
 its formula. All the proofs are about the source, and not the machine code that's made from it.

@@ -144,8 +144,7 @@ spec fn Indicator.visit_tare_kg(self) -> Int { @visit?.tare_kg else 0 }
 // Says what a reading does to the visit and the tickets, given how they were before.
 spec fn Indicator.has_followed(self, reading: Reading, issued: Ticket?, before: Indicator) -> Bool {
   seen = before.visit_readings()
-  least_kg = 20 * @scale.division_kg
-  if seen.size > 0 and reading is :steady(kg) and kg < least_kg {
+  if seen.size > 0 and reading is :steady(kg) and kg < 19 * @scale.division_kg {
     return issued is some(ticket)
       and ticket.number == before.tickets_issued + 1
       and is_outcome(ticket.outcome, seen, before.visit_tare_kg(), @scale)
@@ -153,6 +152,7 @@ spec fn Indicator.has_followed(self, reading: Reading, issued: Ticket?, before: 
       and @visit_readings() == []
   }
 
+  least_kg = 20 * @scale.division_kg
   is_visit = seen.size > 0 or (reading is :moving(kg) | :steady(kg) and kg >= least_kg)
   issued is none
     and @tickets_issued == before.tickets_issued

@@ -173,7 +173,7 @@ test "a fault outranks an overload, and only a steady overload outranks being un
 test "a visit starts at 20 divisions, and a fault before that isn't part of it" {
   var indicator = Indicator.new(usual)
   expect indicator.ticket_after([[0], thrice(203_899), empty, [0]]) is none
-  expect indicator.ticket_after([thrice(203_900), [203_000], thrice(203_899)])
+  expect indicator.ticket_after([thrice(203_900), [203_000], thrice(203_699)])
     == weighed(1, 400, 0, 400)
 }
 
@@ -606,7 +606,10 @@ test "a load that wavers around 20 divisions gets one ticket" {
 test "a visit ends at a steady 18 divisions, and not at 19" {
   var indicator = Indicator.new(usual)
   expect indicator.displays(lorry + thrice(203_700)).last() == steady(380)
-  expect indicator.ticket_after([thrice(203_699)]) == weighed(1, 43_700, 0, 43_700)
+
+  // The window's mean is 203,699 from the second of these.
+  expect indicator.ticket_after([[203_699, 203_699]]) == weighed(1, 43_700, 0, 43_700)
+  expect indicator.displays([203_699]) == [steady(360)]
 }
 
 test "a steady 19 divisions is one of the visit's steady readings, for its gross and its tare" {
@@ -614,4 +617,19 @@ test "a steady 19 divisions is one of the visit's steady readings, for its gross
   indicator.set_tare(100)
   expect indicator.ticket_after([[204_000], thrice(203_750), empty]) == weighed(1, 380, 100, 280)
   expect indicator.displays([200_000]) == [steady(0)]
+}
+
+test "rain that wavers as it creeps past 20 divisions, and then dries, gets one ticket" {
+  var indicator = Indicator.new(usual)
+  levels = creep(203_800, 204_000) + creep(204_000, 203_800)
+  wavering = levels.flat_map(count => thrice(count + 20) + thrice(count - 20))
+  expect indicator.ticket_after([wavering, empty]) == weighed(1, 400, 0, 400, empty_deck_kg: 380)
+}
+
+test "rain past the 2% stops the tickets at 19 divisions, and not at 18" {
+  (count, tickets) = each((215_700, 0), (215_699, 2))
+  var indicator = tracking()
+  _ = indicator.displays(creep(200_000, 212_000) + [212_000; 9])
+  wet = thrice(count)
+  expect indicator.printed([wet, lorry, wet, lorry, wet]).size == tickets
 }

@@ -24,7 +24,7 @@ fn Indicator.after_power_cut(self, settings: Settings) -> Indicator {
 data Issue { ticket: Ticket, displays: List<Display> }
 
 // Whatever the counts, keys and power cuts, tickets are numbered in turn from 1. A ticket's gross
-// was displayed as steady since the last ticket, and is enough to start a visit, so it belongs to
+// was displayed as steady since the last ticket, and is too heavy to end a visit, so it belongs to
 // this one.
 fn tickets_repeat_the_display(settings: Settings, actions: [Action]) -> List<Issue> {
   claim if succeeds {
@@ -39,7 +39,7 @@ fn tickets_repeat_the_display(settings: Settings, actions: [Action]) -> List<Iss
     invariant every at, issue in issues { is_honest(issue, at + 1, settings) }
     invariant every reading in indicator.visit_readings() {
       if reading is :steady(kg) and kg <= settings.capacity_kg + 9 * settings.division_kg {
-        kg >= 20 * settings.division_kg and was_steady(kg, displays)
+        kg >= 19 * settings.division_kg and was_steady(kg, displays)
       }
     }
 
@@ -65,7 +65,7 @@ fn tickets_repeat_the_display(settings: Settings, actions: [Action]) -> List<Iss
 spec fn is_honest(issue: Issue, number: Int, settings: Settings) -> Bool {
   issue.ticket.number == number
     and if issue.ticket.outcome is :weighed(weighing) {
-      weighing.gross_kg >= 20 * settings.division_kg
+      weighing.gross_kg >= 19 * settings.division_kg
         and was_steady(weighing.gross_kg, issue.displays)
     } else {
       true
@@ -248,11 +248,16 @@ fn visits_outlast_a_waver(settings: Settings, actions: [Action]) -> List<Int> {
         first_level = none
       }
       :count(count) => {
+        spec zero = indicator.zero
         was_in_visit = indicator.visit is not none
         _ = indicator.push(count)
         level = indicator.steady_level else count
         if indicator.visit is none {
-          if first_level is some(first) { falls.push(first - level) }
+          if first_level is some(first) {
+            proof grosses_are_apart(indicator.scale, first, Count(level), zero)
+            falls.push(first - level)
+          }
+
           first_level = none
         } else if not was_in_visit {
           first_level = Count(level)
@@ -267,4 +272,12 @@ fn visits_outlast_a_waver(settings: Settings, actions: [Action]) -> List<Int> {
 spec fn is_over_a_division(counts: Int, settings: Settings) -> Bool {
   span = settings.test_count - settings.empty_count
   counts * settings.test_load_kg > settings.division_kg * span
+}
+
+// A gross of 20 divisions is at least 19.5 before rounding, and one below 19 is less than 18.5.
+proof fn grosses_are_apart(scale: Scale, high: Count, low: Count, zero: Count) {
+  require scale.gross(high, zero) >= 20 * scale.division_kg
+  require scale.gross(low, zero) < 19 * scale.division_kg
+
+  claim (high - low) * scale.test_load_kg > scale.division_kg * scale.span
 }

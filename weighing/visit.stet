@@ -18,14 +18,17 @@ pub data Weighing {
 pub type Outcome = weighed(Weighing) | sensor_fault | overload | unsettled
 
 // A gross of this many divisions means that something is on the deck.
-const visit_divisions = 20
+const start_divisions = 20
+
+// A visit ends below this. The gap keeps a load that wavers at the start from ending its own visit.
+const end_divisions = 19
 
 pub fn Reading.starts_visit(self, scale: Scale) -> Bool {
-  self is :moving(kg) | :steady(kg) and kg >= visit_divisions * scale.division_kg
+  self is :moving(kg) | :steady(kg) and kg >= start_divisions * scale.division_kg
 }
 
 pub fn Reading.ends_visit(self, scale: Scale) -> Bool {
-  self is :steady(kg) and kg < visit_divisions * scale.division_kg
+  self is :steady(kg) and kg < end_divisions * scale.division_kg
 }
 
 pub type Visit {

@@ -404,8 +404,7 @@ Only tested:
   VNNI, and with AVX2 alone. The first two need a machine that has them, and the last Valgrind.
   Builds for older x86 processors, arm64 and JavaScript aren't tested.
 - Each loop matches that version on 300 million bits of simulated traffic, and reads a stream of
-  ones as full at its largest ratios. That's `stet run slow/long_stream.stet`, which takes two
-  minutes, so run it by hand after changing the filter.
+  ones as full at its largest ratios. That's test/long_stream.sh, in an optimized build.
 - In an optimized build, each loop gets through 300 million bits in under five seconds, at one or
   two settings. The times under Speed were measured by hand.
 - The indicator matches a slow version on random settings, counts and keys, with and without

@@ -1,10 +1,10 @@
-// Checks streams that are too long for the ordinary tests.
+// Checks streams that are too long for the ordinary tests. long_stream.sh runs it.
 
 import decimator { Decimator, Weight, max_weight }
 import parallel
 import random
 import decimator/simulator { Lorry, Sensor }
-import ../test/support/moving_sums { MovingSums }
+import ./moving_sums { MovingSums }
 
 // Stages and ratios for any_ratio, long_periods, medium_periods, and both loops of short_periods.
 const traffic_filters = [(4, 65_535), (4, 65_528), (6, 1_024), (6, 256), (4, 64)]

@@ -1,7 +1,9 @@
 # Notes
 
 ## Open questions
-None.
+- Is 19 divisions of rain or mud "a load" in rule 14? A steady 19 during a visit is one of its steady
+  readings, so the program says that it is. If a lorry leaves the deck showing 380 kg, its visit goes
+  on, and a tare that's then entered for the next lorry goes on this one's ticket.
 
 ## Rules that must always hold
 1. Every weight is exactly what the slow version gives, with moving sums too wide to overflow,

@@ -257,6 +257,8 @@ This is what the simulated sensor gives, with its usual noise, for loads up to 6
   150 gets a ticket for 100. Leave room for the 9 divisions, the 2% of zeroing, and the bounce.
 - **Lorries with no steady empty deck between them share a ticket.** It has the heaviest steady
   gross of them all, which is their sum if they stood on the deck together.
+- **An empty deck that shows 19 divisions or more is taken for a load** once a visit has started. So
+  the next lorry's tare can then go on the last one's ticket, or be used up after a glitch.
 
 ## The demo
 
@@ -364,8 +366,8 @@ the load's share of its bits, give or take the noise and another 70 ones. A load
 100 tonnes counts as that limit.
 
 Proved of the indicator (indicator.stet and weighing/), for all settings, counts and keys:
-- Settings, zeros, tares and restarts are accepted exactly when the rules above say, and a refused key changes
-  nothing. Which reason a refusal gives is only tested.
+- Settings, zeros, tares and restarts are accepted exactly when the rules above say, and a refused
+  key changes nothing. Which reason a refusal gives is only tested.
 - Each count's steadiness, level and display follow those rules.
 - **Every visit that ends gets exactly one ticket,** and nothing else issues one. It has the next
   number, and is the first of the four kinds that applies.

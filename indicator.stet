@@ -15,7 +15,6 @@ import ./weighing/visit { Reading, Visit, is_outcome }
 import ./weighing/window { Window, are_steady, is_mean }
 
 pub type Count = scale.Count
-
 pub type Settings = scale.Settings
 pub type Refusal = scale.Refusal
 

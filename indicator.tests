@@ -590,11 +590,17 @@ test "a restart refuses a zero that's a sensor fault, even within the 2%" {
 }
 
 test "a refused restart says why" {
-  expect RestartRefusal.all.map(reason => "{reason}") == [
-    "the zero must be from 1 to 1,048,574",
-    "the zero must be within 2% of the capacity of the calibrated empty deck",
-    "the number of tickets issued must be from 0 to 10^15",
-  ]
+  (zero, issued, reason) = each(
+    (0, 0, "the zero must be from 1 to 1,048,574"),
+    (212_001, 0, "the zero must be within 2% of the capacity of the calibrated empty deck"),
+    (200_000, -1, "the number of tickets issued must be from 0 to 10^15"),
+  )
+  _ = Indicator.restart(usual, zero, issued) catch e {
+    expect "{e}" == reason
+    return
+  }
+
+  panic("the restart was accepted")
 }
 
 test "a load that wavers around 20 divisions gets one ticket" {
@@ -632,4 +638,11 @@ test "rain past the 2% stops the tickets at 19 divisions, and not at 18" {
   _ = indicator.displays(creep(200_000, 212_000) + [212_000; 9])
   wet = thrice(count)
   expect indicator.printed([wet, lorry, wet, lorry, wet]).size == tickets
+}
+
+test "an empty deck that shows 19 divisions is taken for the last lorry, as the README warns" {
+  var indicator = tared()
+  _ = indicator.displays(lorry + thrice(203_800))
+  indicator.set_tare(8_000)
+  expect indicator.ticket_after([[203_800], empty]) == weighed(1, 43_700, 8_000, 35_700)
 }

@@ -1,4 +1,4 @@
-// What follows from the indicator's claims, in terms of only what its operator sees.
+// What follows from the indicator's claims, over any series of counts, keys and power cuts.
 
 part of indicator
 

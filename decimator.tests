@@ -39,6 +39,15 @@ test "a step gives the weights that were worked out by hand" {
   expect weights_of(1, 4, [0x18, 0x7e]) == [240_298, 808_277]
 }
 
+test "a step comes through two stages in chunks, and an empty chunk completes nothing" {
+  var filter = Decimator.new(stages: 2, ratio: 4)
+  expect filter.push([0x11]) == []
+  expect filter.push([]) == []
+  expect filter.push([0x17, 0x77]) == [234_837, 600_746, 802_815]
+  expect filter.push([]) == []
+  expect filter.push([0x77]) == [786_431, 786_431]
+}
+
 test "the weights are those of the moving sums" (stages: AnyStages, ratio: SmallRatio, seed: Int) {
   bytes = rough_stream(seed, ratio)
   expect weights_of(stages, ratio, bytes) == slow_weights(stages, ratio, bytes)
@@ -188,4 +197,20 @@ test "a new load reads true once it has been steady for as long as the first wei
 test "a refusal says what to change" {
   expect Decimator.new(4, 65_536) fails :registers_too_narrow
   expect "{Refusal.stages_out_of_range}" == "the filter must have from 1 to 6 stages"
+}
+
+test "a refused ratio says why" {
+  (ratio, reason) = each(
+    (0, "the decimation ratio must be at least 1"),
+    (
+      65_536,
+      "the ratio to the power of the stages must fit in a 64-bit register, so lower one of them",
+    ),
+  )
+  _ = Decimator.new(4, ratio) catch e {
+    expect "{e}" == reason
+    return
+  }
+
+  panic("the ratio was accepted")
 }

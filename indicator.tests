@@ -646,3 +646,77 @@ test "an empty deck that shows 19 divisions is taken for the last lorry, as the 
   indicator.set_tare(8_000)
   expect indicator.ticket_after([[203_800], empty]) == weighed(1, 43_700, 8_000, 35_700)
 }
+
+test "a lorry that's on the deck through a power cut gets one ticket, with no tare" {
+  var indicator = tared()
+  _ = indicator.displays(thrice(199_000) + lorry)
+  indicator = Indicator.restart(usual, indicator.zero, indicator.tickets_issued)
+  expect indicator.printed([lorry, empty]) == ["Ticket 1: gross 43700 kg, tare 0 kg, net 43700 kg"]
+}
+
+test "a restart gives the zero key no fresh 2%" {
+  var indicator = Indicator.restart(usual, 212_000, 7)
+  expect indicator.displays([212_001; 3]).last() == steady(0)
+  expect indicator.set_zero() fails :out_of_range
+  expect indicator.displays([188_000; 3]).last() == :underload
+  indicator.set_zero()
+  expect indicator.displays([188_000]) == [steady(0)]
+  expect indicator.zero == 188_000 and indicator.tickets_issued == 7
+}
+
+test "a steady overload uses up the tare" {
+  var indicator = tared()
+  expect indicator.printed([thrice(900_000), empty, lorry, empty])
+    == ["Ticket 1: Overload", "Ticket 2: gross 43700 kg, tare 0 kg, net 43700 kg"]
+}
+
+test "an overload that's never steady leaves the tare for the lorry" {
+  var indicator = tared()
+  expect indicator.printed([[900_000], empty, lorry, empty])
+    == ["Ticket 1: Unsettled", "Ticket 2: gross 43700 kg, tare 12500 kg, net 31200 kg"]
+}
+
+test "a ticket has the heaviest steady gross, and the tare of the last steady reading" {
+  var indicator = tared()
+  _ = indicator.displays(lorry)
+  indicator.set_tare(8_000)
+  expect indicator.ticket_after([van, empty]) == weighed(1, 43_700, 8_000, 35_700)
+  expect indicator.ticket_after([lorry, empty]) == weighed(2, 43_700, 0, 43_700)
+}
+
+test "a ticket mentions an empty deck that moved after it was zeroed" {
+  var indicator = Indicator.new(usual)
+  _ = indicator.displays([199_000; 3])
+  indicator.set_zero()
+  expect indicator.printed([thrice(198_000), thrice(636_000), thrice(199_000)])
+    == ["Ticket 1: gross 43700 kg, tare 0 kg, net 43700 kg, empty deck read -100 kg"]
+}
+
+test "a refused zero says why" {
+  (times, reason) = each(
+    (0, "can't zero until the reading is steady"),
+    (3, "can't zero more than 2% of the capacity away from the calibrated empty deck"),
+  )
+  var indicator = Indicator.new(usual)
+  _ = indicator.displays(List.filled(times, 212_001))
+  indicator.set_zero() catch e {
+    expect "{e}" == reason
+    return
+  }
+
+  panic("the zero was accepted")
+}
+
+test "a refused tare says why, and gives its range first if it breaks both rules" {
+  (kg, reason) = each(
+    (12_510, "the tare must be a whole number of divisions"),
+    (60_010, "the tare must be from 0 to the capacity"),
+  )
+  var indicator = Indicator.new(usual)
+  indicator.set_tare(kg) catch e {
+    expect "{e}" == reason
+    return
+  }
+
+  panic("the tare was accepted")
+}

@@ -10,7 +10,8 @@ must only panic explicitly
 
 part weighing/rules, weighing/proofs
 
-import ./weighing/scale { Gross, Scale, Tare }
+import ./weighing/scale { Gross, Scale }
+import ./weighing/tare { Tare }
 import ./weighing/visit { Reading, Visit, is_outcome }
 import ./weighing/window { Window, are_steady, is_mean }
 
@@ -85,9 +86,7 @@ pub type Indicator {
   is_tracking: Bool,
   // Tracking has counted this many readings in a row that were steady with a gross of 0.
   run: Size,
-  tare_kg: Tare,
-  // The visit has had a steady reading since that tare was accepted, so its end will clear it.
-  is_tare_used: Bool,
+  tare: Tare,
   visit: Visit?,
   pub readonly tickets_issued: Int,
   // This is the latest reading's level, or none if that wasn't steady.
@@ -103,12 +102,13 @@ pub type Indicator {
   claim @is_near_empty(@zero)
   claim @run < @scale.window, @is_tracking or @run == 0
   claim if @visit is some(current) { current.readings.size > 0 }
+  claim (@tare.last_used_kg() is not none) == @has_stood_steady()
 
 pub fn Indicator.new(settings: Settings) -> Indicator fails Refusal {
   claim succeeds == settings.are_valid()
   claim if succeeds { result.scale.has_settings(settings) and result.counts == [] }
   claim if succeeds { result.zero == settings.empty_count }
-  claim if succeeds { result.tare_kg == 0 and not result.is_tare_used }
+  claim if succeeds { result.tare.kg == 0 and not result.tare.is_used() }
   claim if succeeds { result.visit_readings() == [] and result.tickets_issued == 0 }
   claim if succeeds { not result.is_tracking and result.empty_deck_kg() == 0 }
   claim never allocates
@@ -120,8 +120,7 @@ pub fn Indicator.new(settings: Settings) -> Indicator fails Refusal {
     zero: checked.empty_count,
     is_tracking: false,
     run: 0,
-    tare_kg: 0,
-    is_tare_used: false,
+    tare: Tare.new(),
     visit: none,
     tickets_issued: 0,
     steady_level: none,
@@ -200,7 +199,7 @@ fn Indicator.display(self, reading: Reading) -> Display {
   :moving(gross_kg) | :steady(gross_kg) = reading else return :sensor_fault
   if @scale.is_overload(gross_kg) { return :overload }
   if @scale.is_underload(gross_kg) { return :underload }
-  :weights(Weights { gross_kg, net_kg: gross_kg - @tare_kg, is_steady: reading is :steady(_) })
+  :weights(Weights { gross_kg, net_kg: gross_kg - @tare.kg, is_steady: reading is :steady(_) })
 }
 
 fn Indicator.follow_visit(edit self, reading: Reading) -> Ticket? {
@@ -209,8 +208,8 @@ fn Indicator.follow_visit(edit self, reading: Reading) -> Ticket? {
 
   if not reading.ends_visit(@scale) {
     if edit @visit is some(current) {
-      current.add(reading, @tare_kg)
-      if reading is :steady(_) { @is_tare_used = true }
+      current.add(reading)
+      if reading is :steady(_) { @tare.mark_used() }
     }
 
     return none
@@ -218,9 +217,7 @@ fn Indicator.follow_visit(edit self, reading: Reading) -> Ticket? {
 
   ended = try @visit.take()
   @tickets_issued += 1
-  if @is_tare_used { @tare_kg = 0 }
-  @is_tare_used = false
-  Ticket { number: @tickets_issued, outcome: ended.outcome(@scale) }
+  Ticket { number: @tickets_issued, outcome: ended.outcome(@tare.end_visit(), @scale) }
 }
 
 fn Indicator.track_zero(edit self, reading: Reading) {
@@ -264,13 +261,13 @@ pub fn Indicator.set_zero(edit self) fails ZeroRefusal {
 // has a steady reading after this.
 pub fn Indicator.set_tare(edit self, kg: Int) fails TareRefusal {
   claim succeeds == (0 <= kg <= @scale.capacity_kg and kg % @scale.division_kg == 0)
-  claim @tare_kg == if succeeds { kg } else { old @tare_kg }
-  claim @is_tare_used == (fails and old @is_tare_used)
-  claim identical(self, Indicator { ..old self, tare_kg: @tare_kg, is_tare_used: @is_tare_used })
+  claim @tare.kg == if succeeds { kg } else { old @tare.kg }
+  claim @tare.is_used() == (fails and (old @tare).is_used())
+  claim @tare.last_used_kg() == (old @tare).last_used_kg()
+  claim identical(self, Indicator { ..old self, tare: @tare })
   claim never allocates
 
   if kg < 0 or kg > @scale.capacity_kg { fail :out_of_range }
   if kg % @scale.division_kg != 0 { fail :not_whole_divisions }
-  @tare_kg = kg
-  @is_tare_used = false
+  @tare.enter(kg)
 }

@@ -178,9 +178,9 @@ fn tares_wait_for_a_load(settings: Settings, actions: [Action]) -> List<Bool> {
   // The last load stood under this tare, which is still in force if no other has been accepted.
   var loaded_kg: Int? = none, is_in_force = false
   for action in actions {
-    invariant not had_loads.has(false), indicator.is_tare_used == is_in_force
+    invariant not had_loads.has(false), indicator.tare.is_used() == is_in_force
     invariant every reading in indicator.visit_readings() {
-      if reading is :steady(_) { loaded_kg == indicator.visit_tare_kg() }
+      if reading is :steady(_) { loaded_kg == indicator.tare.last_used_kg() }
     }
 
     match action {
@@ -195,13 +195,13 @@ fn tares_wait_for_a_load(settings: Settings, actions: [Action]) -> List<Bool> {
         is_in_force = false
       }
       :count(count) => {
-        tare_kg = indicator.tare_kg
+        tare_kg = indicator.tare.kg
         (_, issued) = indicator.push(count)
         if issued?.outcome is some(:weighed(weighing)) {
           had_loads.push(loaded_kg == weighing.tare_kg)
         }
 
-        if indicator.tare_kg != tare_kg { had_loads.push(is_in_force) }
+        if indicator.tare.kg != tare_kg { had_loads.push(is_in_force) }
 
         if issued is not none {
           loaded_kg = none

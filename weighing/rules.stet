@@ -27,7 +27,7 @@ spec fn Indicator.shows(self, reading: Reading, display: Display) -> Bool {
 
   display is :weights(shown)
     and shown.gross_kg == kg
-    and shown.net_kg == kg - @tare_kg
+    and shown.net_kg == kg - @tare.kg
     and shown.is_steady == (reading is :steady(_))
 }
 
@@ -36,8 +36,9 @@ spec fn Indicator.visit_readings(self) -> [Reading] {
   if @visit is some(current) { current.readings } else { [] }
 }
 
-// Returns the tare that was in force at the visit's last steady reading, if it has had one.
-spec fn Indicator.visit_tare_kg(self) -> Int { @visit?.tare_kg else 0 }
+spec fn Indicator.has_stood_steady(self) -> Bool {
+  any reading in @visit_readings() { reading is :steady(_) }
+}
 
 // Says what a reading does to the visit and the tickets, given how they were before.
 spec fn Indicator.has_followed(self, reading: Reading, issued: Ticket?, before: Indicator) -> Bool {
@@ -45,7 +46,7 @@ spec fn Indicator.has_followed(self, reading: Reading, issued: Ticket?, before: 
   if seen.size > 0 and reading is :steady(kg) and kg < 19 * @scale.division_kg {
     return issued is some(ticket)
       and ticket.number == before.tickets_issued + 1
-      and is_outcome(ticket.outcome, seen, before.visit_tare_kg(), @scale)
+      and is_outcome(ticket.outcome, seen, before.tare.last_used_kg(), @scale)
       and @tickets_issued == ticket.number
       and @visit_readings() == []
   }
@@ -60,15 +61,16 @@ spec fn Indicator.has_followed(self, reading: Reading, issued: Ticket?, before: 
 // Says what a reading does to the tare, and to the one that the visit's ticket will take.
 spec fn Indicator.has_tared(self, reading: Reading, issued: Ticket?, before: Indicator) -> Bool {
   if issued is not none {
-    return not @is_tare_used and @tare_kg == if before.is_tare_used { 0 } else { before.tare_kg }
+    return not @tare.is_used()
+      and @tare.kg == if before.tare.is_used() { 0 } else { before.tare.kg }
   }
 
-  if @tare_kg != before.tare_kg { return false }
+  if @tare.kg != before.tare.kg { return false }
   if @visit is not none and reading is :steady(_) {
-    return @is_tare_used and @visit_tare_kg() == @tare_kg
+    return @tare.is_used() and @tare.last_used_kg() == @tare.kg
   }
 
-  @is_tare_used == before.is_tare_used and @visit_tare_kg() == before.visit_tare_kg()
+  @tare.is_used() == before.tare.is_used() and @tare.last_used_kg() == before.tare.last_used_kg()
 }
 
 // Returns what the empty deck read before this visit, or before one that started now.

@@ -24,7 +24,7 @@ const overload_divisions = 9
 
 pub type Division = Int where 1 <= it <= 100
 pub type Load = Int where 1 <= it <= 100 * max_divisions
-pub type Tare = Int where 0 <= it <= 100 * max_divisions
+pub type TareKg = Int where 0 <= it <= 100 * max_divisions
 
 // A count is never more than a division, so any two are less than max_weight divisions apart.
 pub type Gross = Int where -100 * max_weight <= it <= 100 * max_weight

@@ -2,7 +2,7 @@
 
 must not panic
 
-import ./scale { Gross, Scale, Tare }
+import ./scale { Gross, Scale, TareKg }
 
 // What the indicator makes of a count. An overload or an underload still has a gross.
 pub type Reading = sensor_fault | moving(Gross) | steady(Gross)
@@ -37,8 +37,6 @@ pub type Visit {
   // A visit starts above nought, so this can start at 0.
   heaviest_kg: Gross,
   heaviest_steady_kg: Gross?,
-  // This was in force at the last steady reading. Without one, the ticket has no use for it.
-  pub readonly tare_kg: Tare,
   // Only the proofs keep these.
   pub readonly readings: ProofOnly<List<Reading>>,
 }
@@ -65,7 +63,7 @@ pub spec fn is_heaviest_steady(kg: Int, readings: [Reading]) -> Bool {
 }
 
 // Says that the outcome is the first that applies to a visit with those readings.
-pub spec fn is_outcome(outcome: Outcome, readings: [Reading], tare_kg: Int, scale: Scale) -> Bool {
+pub spec fn is_outcome(outcome: Outcome, readings: [Reading], tare_kg: Int?, scale: Scale) -> Bool {
   limit_kg = scale.capacity_kg + 9 * scale.division_kg
   if readings.has(:sensor_fault) { return outcome is :sensor_fault }
   if any reading in readings { reading is :steady(kg) and kg > limit_kg } {
@@ -75,8 +73,8 @@ pub spec fn is_outcome(outcome: Outcome, readings: [Reading], tare_kg: Int, scal
   match outcome {
     :weighed(weighing) => is_heaviest_steady(weighing.gross_kg, readings)
       and is_settled(weighing.gross_kg, readings)
-      and weighing.tare_kg == tare_kg
-      and weighing.net_kg == weighing.gross_kg - tare_kg
+      and tare_kg == weighing.tare_kg
+      and weighing.net_kg == weighing.gross_kg - weighing.tare_kg
     :unsettled => every reading in readings {
       if reading is :steady(kg) { not is_settled(kg, readings) }
     }
@@ -90,24 +88,22 @@ pub spec fn is_settled(kg: Int, readings: [Reading]) -> Bool {
 }
 
 pub fn Visit.new(empty_deck_kg: Gross) -> Visit {
-  claim result.readings == [], result.empty_deck_kg == empty_deck_kg, result.tare_kg == 0
+  claim result.readings == [], result.empty_deck_kg == empty_deck_kg
 
   Visit {
     empty_deck_kg,
     had_fault: false,
     heaviest_kg: 0,
     heaviest_steady_kg: none,
-    tare_kg: 0,
     readings: proof_only([]),
   }
 }
 
 // Takes in each reading from the one that starts the visit, but not the one that ends it.
-pub fn Visit.add(edit self, reading: Reading, tare_kg: Tare) {
+pub fn Visit.add(edit self, reading: Reading) {
   require if reading is :steady(kg) { kg > 0 }
 
   claim @readings == old @readings + [reading], @empty_deck_kg == old @empty_deck_kg
-  claim @tare_kg == if reading is :steady(_) { tare_kg } else { old @tare_kg }
 
   @readings = proof_only(@readings + [reading])
   match reading {
@@ -116,13 +112,12 @@ pub fn Visit.add(edit self, reading: Reading, tare_kg: Tare) {
     :steady(kg) => {
       @heaviest_kg = max(@heaviest_kg, kg)
       @heaviest_steady_kg = max(@heaviest_steady_kg else kg, kg)
-      @tare_kg = tare_kg
     }
   }
 }
 
-pub fn Visit.outcome(self, scale: Scale) -> Outcome {
-  claim is_outcome(result, @readings, @tare_kg, scale)
+pub fn Visit.outcome(self, tare_kg: TareKg, scale: Scale) -> Outcome {
+  claim is_outcome(result, @readings, tare_kg, scale)
   claim if result is :weighed(weighing) { weighing.empty_deck_kg == @empty_deck_kg }
 
   if @had_fault { return :sensor_fault }
@@ -135,8 +130,8 @@ pub fn Visit.outcome(self, scale: Scale) -> Outcome {
 
   :weighed(Weighing {
     gross_kg,
-    tare_kg: @tare_kg,
-    net_kg: gross_kg - @tare_kg,
+    tare_kg,
+    net_kg: gross_kg - tare_kg,
     empty_deck_kg: @empty_deck_kg,
   })
 }

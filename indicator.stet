@@ -91,8 +91,8 @@ pub type Indicator {
   pub readonly tickets_issued: Int,
   // This is the latest reading's level, or none if that wasn't steady.
   steady_level: Count?,
-  // This is the last steady gross, or 0 if there's been none since the start or the zero key.
-  last_steady_kg: Gross,
+  // This is the last steady gross outside a visit, or 0 if there was none or it was then zeroed.
+  empty_deck_kg: Gross,
   // This is every count so far. Only the proofs keep it.
   counts: ProofOnly<List<Int>>,
 }
@@ -110,7 +110,7 @@ pub fn Indicator.new(settings: Settings) -> Indicator fails Refusal {
   claim if succeeds { result.zero == settings.empty_count }
   claim if succeeds { result.tare.kg == 0 and not result.tare.is_used() }
   claim if succeeds { result.visit_readings() == [] and result.tickets_issued == 0 }
-  claim if succeeds { not result.is_tracking and result.empty_deck_kg() == 0 }
+  claim if succeeds { not result.is_tracking and result.empty_deck_kg == 0 }
   claim never allocates
 
   checked = Scale.new(settings)
@@ -124,7 +124,7 @@ pub fn Indicator.new(settings: Settings) -> Indicator fails Refusal {
     visit: none,
     tickets_issued: 0,
     steady_level: none,
-    last_steady_kg: 0,
+    empty_deck_kg: 0,
     counts: proof_only([]),
   }
 }
@@ -178,6 +178,7 @@ pub fn Indicator.push(edit self, count: Int) -> (Display, Ticket?) {
   reading = @measure(count)
   display = @display(reading)
   ticket = @follow_visit(reading)
+  @watch_empty_deck(reading)
   @track_zero(reading)
   (display, ticket)
 }
@@ -203,21 +204,31 @@ fn Indicator.display(self, reading: Reading) -> Display {
 }
 
 fn Indicator.follow_visit(edit self, reading: Reading) -> Ticket? {
-  if @visit is none and reading.starts_visit(@scale) { @visit = Visit.new(@last_steady_kg) }
-  if reading is :steady(kg) { @last_steady_kg = kg }
+  if reading.ends_visit(@scale) { return @end_visit() }
+  if @visit is not none or reading.starts_visit(@scale) { @add_to_visit(reading) }
+  none
+}
 
-  if not reading.ends_visit(@scale) {
-    if edit @visit is some(current) {
-      current.add(reading)
-      if reading is :steady(_) { @tare.mark_used() }
-    }
+// Starts a visit if there's none under way.
+fn Indicator.add_to_visit(edit self, reading: Reading) {
+  require not reading.ends_visit(@scale)
 
-    return none
-  }
+  if @visit is none { @visit = Visit.new() }
+  if edit @visit is some(current) { current.add(reading) }
+  if reading is :steady(_) { @tare.mark_used() }
+}
 
+// Returns the visit's ticket, or none if there was no visit under way.
+fn Indicator.end_visit(edit self) -> Ticket? {
   ended = try @visit.take()
+  tare_kg = @tare.end_visit()
   @tickets_issued += 1
-  Ticket { number: @tickets_issued, outcome: ended.outcome(@tare.end_visit(), @scale) }
+  Ticket { number: @tickets_issued, outcome: ended.outcome(tare_kg, @empty_deck_kg, @scale) }
+}
+
+// This comes after follow_visit, since the reading that ends a visit is the next one's empty deck.
+fn Indicator.watch_empty_deck(edit self, reading: Reading) {
+  if @visit is none and reading is :steady(kg) { @empty_deck_kg = kg }
 }
 
 fn Indicator.track_zero(edit self, reading: Reading) {
@@ -247,14 +258,14 @@ pub fn Indicator.set_zero_tracking(edit self, is_on: Bool) {
 pub fn Indicator.set_zero(edit self) fails ZeroRefusal {
   claim succeeds == (old @steady_level is some(level) and @is_near_empty(level))
   claim if succeeds { @steady_level == @zero } else { @zero == old @zero }
-  claim @last_steady_kg == if succeeds { 0 } else { old @last_steady_kg }
-  claim identical(self, Indicator { ..old self, zero: @zero, last_steady_kg: @last_steady_kg })
+  claim @empty_deck_kg == if succeeds and @visit is none { 0 } else { old @empty_deck_kg }
+  claim identical(self, Indicator { ..old self, zero: @zero, empty_deck_kg: @empty_deck_kg })
   claim never allocates
 
   level = @steady_level else fail :not_steady
   if not @scale.is_in_zero_range(level) { fail :out_of_range }
   @zero = level
-  @last_steady_kg = 0
+  if @visit is none { @empty_deck_kg = 0 }
 }
 
 // Enters a tare, which replaces any earlier one. It stays in force until the end of a visit that

@@ -138,7 +138,7 @@ fn tickets_tell_of_the_deck(settings: Settings, actions: [Action]) -> List<Deck>
   var indicator = Indicator.new(settings), decks = List<Deck>(), read_kg = 0
   for action in actions {
     invariant every deck in decks { deck.told_kg == deck.read_kg }
-    invariant indicator.empty_deck_kg() == read_kg
+    invariant indicator.empty_deck_kg == read_kg
 
     match action {
       :zero => {

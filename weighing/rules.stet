@@ -73,11 +73,6 @@ spec fn Indicator.has_tared(self, reading: Reading, issued: Ticket?, before: Ind
   @tare.is_used() == before.tare.is_used() and @tare.last_used_kg() == before.tare.last_used_kg()
 }
 
-// Returns what the empty deck read before this visit, or before one that started now.
-spec fn Indicator.empty_deck_kg(self) -> Int {
-  if @visit is some(current) { current.empty_deck_kg } else { @last_steady_kg }
-}
-
 // Says what a reading does to the empty deck's reading, and that a ticket gives the one from
 // before.
 spec fn Indicator.has_read_deck(
@@ -86,12 +81,12 @@ spec fn Indicator.has_read_deck(
   issued: Ticket?,
   before: Indicator,
 ) -> Bool {
-  read_kg = before.empty_deck_kg()
+  read_kg = before.empty_deck_kg
   if issued?.outcome is some(:weighed(weighing)) and weighing.empty_deck_kg != read_kg {
     return false
   }
 
-  @empty_deck_kg() == if @visit is none and reading is :steady(kg) { kg } else { read_kg }
+  @empty_deck_kg == if @visit is none and reading is :steady(kg) { kg } else { read_kg }
 }
 
 // Says what a reading does to tracking's run and the zero, given how they were before.

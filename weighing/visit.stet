@@ -32,7 +32,6 @@ pub fn Reading.ends_visit(self, scale: Scale) -> Bool {
 }
 
 pub type Visit {
-  pub readonly empty_deck_kg: Gross,
   had_fault: Bool,
   // A visit starts above nought, so this can start at 0.
   heaviest_kg: Gross,
@@ -87,23 +86,17 @@ pub spec fn is_settled(kg: Int, readings: [Reading]) -> Bool {
   every reading in readings { not reading.exceeds(11 * kg) }
 }
 
-pub fn Visit.new(empty_deck_kg: Gross) -> Visit {
-  claim result.readings == [], result.empty_deck_kg == empty_deck_kg
+pub fn Visit.new() -> Visit {
+  claim result.readings == []
 
-  Visit {
-    empty_deck_kg,
-    had_fault: false,
-    heaviest_kg: 0,
-    heaviest_steady_kg: none,
-    readings: proof_only([]),
-  }
+  Visit { had_fault: false, heaviest_kg: 0, heaviest_steady_kg: none, readings: proof_only([]) }
 }
 
 // Takes in each reading from the one that starts the visit, but not the one that ends it.
 pub fn Visit.add(edit self, reading: Reading) {
   require if reading is :steady(kg) { kg > 0 }
 
-  claim @readings == old @readings + [reading], @empty_deck_kg == old @empty_deck_kg
+  claim @readings == old @readings + [reading]
 
   @readings = proof_only(@readings + [reading])
   match reading {
@@ -116,9 +109,9 @@ pub fn Visit.add(edit self, reading: Reading) {
   }
 }
 
-pub fn Visit.outcome(self, tare_kg: TareKg, scale: Scale) -> Outcome {
+pub fn Visit.outcome(self, tare_kg: TareKg, empty_deck_kg: Gross, scale: Scale) -> Outcome {
   claim is_outcome(result, @readings, tare_kg, scale)
-  claim if result is :weighed(weighing) { weighing.empty_deck_kg == @empty_deck_kg }
+  claim if result is :weighed(weighing) { weighing.empty_deck_kg == empty_deck_kg }
 
   if @had_fault { return :sensor_fault }
 
@@ -128,10 +121,5 @@ pub fn Visit.outcome(self, tare_kg: TareKg, scale: Scale) -> Outcome {
   // The deck bore much more than it ever did at rest, so the lorry may have stood only partly on.
   if 10 * @heaviest_kg > 11 * gross_kg { return :unsettled }
 
-  :weighed(Weighing {
-    gross_kg,
-    tare_kg,
-    net_kg: gross_kg - tare_kg,
-    empty_deck_kg: @empty_deck_kg,
-  })
+  :weighed(Weighing { gross_kg, tare_kg, net_kg: gross_kg - tare_kg, empty_deck_kg })
 }

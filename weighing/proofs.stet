@@ -4,6 +4,34 @@ part of indicator
 
 type Action = count(Int) | zero | tare(Int) | tracking(Bool) | power_cut
 
+// What came of an action. Each proof below names only the events that it watches.
+type Event = counted(Int, Display, Ticket?) | zeroed | tared | tracking_set | refused | restarted
+
+fn Indicator.perform(edit self, action: Action, settings: Settings) -> Event {
+  match action {
+    :count(count) => {
+      (display, issued) = @push(count)
+      :counted(count, display, issued)
+    }
+    :zero => {
+      @set_zero() catch _ { return :refused }
+      :zeroed
+    }
+    :tare(kg) => {
+      @set_tare(kg) catch _ { return :refused }
+      :tared
+    }
+    :tracking(is_on) => {
+      @set_zero_tracking(is_on)
+      :tracking_set
+    }
+    :power_cut => {
+      self = @after_power_cut(settings)
+      :restarted
+    }
+  }
+}
+
 // Starts again, from a zero and a number of tickets that were saved up to date.
 fn Indicator.after_power_cut(self, settings: Settings) -> Indicator {
   claim if succeeds {
@@ -43,18 +71,11 @@ fn tickets_repeat_the_display(settings: Settings, actions: [Action]) -> List<Iss
       }
     }
 
-    match action {
-      :zero => indicator.set_zero() catch _ {}
-      :tare(kg) => indicator.set_tare(kg) catch _ {}
-      :tracking(is_on) => indicator.set_zero_tracking(is_on)
-      :power_cut => indicator = indicator.after_power_cut(settings)
-      :count(count) => {
-        (display, issued) = indicator.push(count)
-        if issued is some(ticket) {
-          issues.push(Issue { ticket, displays: replace(edit displays, []) })
-        } else {
-          displays.push(display)
-        }
+    if indicator.perform(action, settings) is :counted(_, display, issued) {
+      if issued is some(ticket) {
+        issues.push(Issue { ticket, displays: replace(edit displays, []) })
+      } else {
+        displays.push(display)
       }
     }
   }
@@ -99,20 +120,11 @@ fn tracking_is_gentle(settings: Settings, actions: [Action]) -> List<Step> {
     // A run's first reading ends any visit, and a window is longer than one reading.
     invariant indicator.run == 0 or indicator.visit is none
 
-    match action {
-      :zero => indicator.set_zero() catch _ {}
-      :tare(kg) => indicator.set_tare(kg) catch _ {}
-      :tracking(is_on) => indicator.set_zero_tracking(is_on)
-      :power_cut => indicator = indicator.after_power_cut(settings)
-      :count(count) => {
-        zero = indicator.zero
-        was_in_visit = indicator.visit is not none
-        _ = indicator.push(count)
-        if indicator.zero != zero {
-          is_in_visit = was_in_visit or indicator.visit is not none
-          steps.push(Step { counts: indicator.zero - zero, is_in_visit })
-        }
-      }
+    zero = indicator.zero
+    was_in_visit = indicator.visit is not none
+    if indicator.perform(action, settings) is :counted(_, _, _) and indicator.zero != zero {
+      is_in_visit = was_in_visit or indicator.visit is not none
+      steps.push(Step { counts: indicator.zero - zero, is_in_visit })
     }
   }
 
@@ -140,20 +152,12 @@ fn tickets_tell_of_the_deck(settings: Settings, actions: [Action]) -> List<Deck>
     invariant every deck in decks { deck.told_kg == deck.read_kg }
     invariant indicator.empty_deck_kg == read_kg
 
-    match action {
-      :zero => {
-        indicator.set_zero() catch _ { continue }
-        if indicator.visit is none { read_kg = 0 }
-      }
-      :tare(kg) => indicator.set_tare(kg) catch _ {}
-      :tracking(is_on) => indicator.set_zero_tracking(is_on)
-      :power_cut => {
-        indicator = indicator.after_power_cut(settings)
-        read_kg = 0
-      }
-      :count(count) => {
-        zero = indicator.zero
-        if indicator.push(count).1?.outcome is some(:weighed(weighing)) {
+    zero = indicator.zero
+    match indicator.perform(action, settings) {
+      :zeroed => if indicator.visit is none { read_kg = 0 }
+      :restarted => read_kg = 0
+      :counted(_, _, issued) => {
+        if issued?.outcome is some(:weighed(weighing)) {
           decks.push(Deck { told_kg: weighing.empty_deck_kg, read_kg })
         }
 
@@ -161,6 +165,7 @@ fn tickets_tell_of_the_deck(settings: Settings, actions: [Action]) -> List<Deck>
           read_kg = indicator.scale.gross(level, zero)
         }
       }
+      else => {}
     }
   }
 
@@ -183,20 +188,10 @@ fn tares_wait_for_a_load(settings: Settings, actions: [Action]) -> List<Bool> {
       if reading is :steady(_) { loaded_kg == indicator.tare.last_used_kg() }
     }
 
-    match action {
-      :zero => indicator.set_zero() catch _ {}
-      :tare(kg) => {
-        indicator.set_tare(kg) catch _ { continue }
-        is_in_force = false
-      }
-      :tracking(is_on) => indicator.set_zero_tracking(is_on)
-      :power_cut => {
-        indicator = indicator.after_power_cut(settings)
-        is_in_force = false
-      }
-      :count(count) => {
-        tare_kg = indicator.tare.kg
-        (_, issued) = indicator.push(count)
+    tare_kg = indicator.tare.kg
+    match indicator.perform(action, settings) {
+      :tared | :restarted => is_in_force = false
+      :counted(_, _, issued) => {
         if issued?.outcome is some(:weighed(weighing)) {
           had_loads.push(loaded_kg == weighing.tare_kg)
         }
@@ -211,6 +206,7 @@ fn tares_wait_for_a_load(settings: Settings, actions: [Action]) -> List<Bool> {
           is_in_force = true
         }
       }
+      else => {}
     }
   }
 
@@ -236,21 +232,11 @@ fn visits_outlast_a_waver(settings: Settings, actions: [Action]) -> List<Int> {
         and indicator.scale.gross(level, indicator.zero) >= 20 * settings.division_kg
     }
 
-    match action {
-      :zero => {
-        indicator.set_zero() catch _ { continue }
-        first_level = none
-      }
-      :tare(kg) => indicator.set_tare(kg) catch _ {}
-      :tracking(is_on) => indicator.set_zero_tracking(is_on)
-      :power_cut => {
-        indicator = indicator.after_power_cut(settings)
-        first_level = none
-      }
-      :count(count) => {
-        spec zero = indicator.zero
-        was_in_visit = indicator.visit is not none
-        _ = indicator.push(count)
+    spec zero = indicator.zero
+    was_in_visit = indicator.visit is not none
+    match indicator.perform(action, settings) {
+      :zeroed | :restarted => first_level = none
+      :counted(count, _, _) => {
         level = indicator.steady_level else count
         if indicator.visit is none {
           if first_level is some(first) {
@@ -263,6 +249,7 @@ fn visits_outlast_a_waver(settings: Settings, actions: [Action]) -> List<Int> {
           first_level = Count(level)
         }
       }
+      else => {}
     }
   }
 

@@ -1,12 +1,4 @@
-// Ten counts to the kilogram.
-const usual = Settings {
-  division_kg: 20,
-  capacity_kg: 60_000,
-  empty_count: 200_000,
-  test_count: 600_000,
-  test_load_kg: 40_000,
-  window: 3,
-}
+import ./weighing/usual { usual }
 
 fn moving(kg: Int) -> Display {
   :weights(Weights { gross_kg: kg, net_kg: kg, is_steady: false })

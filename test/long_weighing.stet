@@ -1,6 +1,7 @@
 // Weighs a queue of lorries with the longest window, and the largest capacity and division.
 
 import decimator/indicator { Indicator, Settings, Ticket, Weighing }
+import ./support/holding { hold }
 
 // One count is one division.
 const settings = Settings {
@@ -12,11 +13,6 @@ const settings = Settings {
   window: 1_000,
 }
 
-// Holds a count for one window, and returns any tickets.
-fn hold(edit indicator: Indicator, count: Int) -> List<Ticket> {
-  List.filled(settings.window, count).filter_map(each => indicator.push(each).1)
-}
-
 fn main() -> u8 {
   var indicator = Indicator.new(settings)
   for number in 1..=200 {
@@ -24,8 +20,9 @@ fn main() -> u8 {
     // fault.
     divisions = 10_009 - 50 * (number - 1)
     indicator.set_tare(1_000_000)
-    loaded = hold(edit indicator, settings.empty_count + divisions)
-    tickets = loaded + hold(edit indicator, settings.empty_count)
+    loaded = hold(edit indicator, settings.empty_count + divisions, settings.window)
+    emptied = hold(edit indicator, settings.empty_count, settings.window)
+    tickets = loaded.tickets + emptied.tickets
 
     gross_kg = 100 * divisions
     weighing = Weighing { gross_kg, tare_kg: 1_000_000, net_kg: gross_kg - 1_000_000 }

@@ -1,16 +1,7 @@
 import ./scale { Settings }
+import ./usual { usual }
 
-// A division is 200 counts.
-fn scale_with(window: Int) -> Scale {
-  Scale.new(Settings {
-    division_kg: 20,
-    capacity_kg: 60_000,
-    empty_count: 200_000,
-    test_count: 600_000,
-    test_load_kg: 40_000,
-    window,
-  })
-}
+fn scale_with(window: Int) -> Scale { Scale.new(Settings { ..usual, window }) }
 
 fn levels(size: Int, counts: [Count]) -> List<Count?> {
   scale = scale_with(size)

@@ -8,7 +8,7 @@ fn steady(kg: Int) -> Display {
   :weights(Weights { gross_kg: kg, net_kg: kg, is_steady: true })
 }
 
-const empty: List<Int> = [200_000, 200_000, 200_000]
+const empty: List<Int> = [200_000; 3]
 
 // Returns what those counts display, and checks that they issue no ticket.
 fn Indicator.displays(edit self, counts: [Int]) -> List<Display> {
@@ -25,8 +25,6 @@ fn Indicator.ticket_after(edit self, runs: [List<Int>]) -> Ticket? {
   _ = @displays(counts[..counts.size - 1])
   @push(counts[counts.size - 1]).1
 }
-
-fn thrice(count: Int) -> List<Int> { [count, count, count] }
 
 fn weighed(
   number: Int,
@@ -112,7 +110,8 @@ test "the zero key can take a steady underload, down to 2% below the empty count
 
 test "the zero key is refused after a sensor fault" {
   var indicator = Indicator.new(usual)
-  _ = indicator.displays([203_000, 203_000, 203_000, 0])
+  _ = indicator.displays([203_000; 3])
+  _ = indicator.displays([0])
   expect indicator.set_zero() fails :not_steady
 }
 
@@ -134,44 +133,41 @@ test "two lorries get a ticket each, and the first one's clears the tare" {
   expect indicator.displays(empty).last()
     == :weights(Weights { gross_kg: 0, net_kg: -12_500, is_steady: true })
 
-  first = [thrice(264_000), [650_000], thrice(637_040), [203_000, 300_000], empty]
+  first = [[264_000; 3], [650_000], [637_040; 3], [203_000, 300_000], empty]
   expect indicator.ticket_after(first) == weighed(1, 43_700, 12_500, 31_200)
-  expect indicator.ticket_after([thrice(234_150), empty]) == weighed(2, 3_420, 0, 3_420)
+  expect indicator.ticket_after([[234_150; 3], empty]) == weighed(2, 3_420, 0, 3_420)
 }
 
 test "a visit that was unsettled, overloaded or faulty gets a ticket with no weight" {
   var indicator = Indicator.new(usual)
-  expect indicator.ticket_after([thrice(264_000), [637_040], empty])
+  expect indicator.ticket_after([[264_000; 3], [637_040], empty])
     == Ticket { number: 1, outcome: :unsettled }
-  expect indicator.ticket_after([thrice(264_000), thrice(900_000), empty])
+  expect indicator.ticket_after([[264_000; 3], [900_000; 3], empty])
     == Ticket { number: 2, outcome: :overload }
-  expect indicator.ticket_after([thrice(637_040), [1_048_575], empty])
+  expect indicator.ticket_after([[637_040; 3], [1_048_575], empty])
     == Ticket { number: 3, outcome: :sensor_fault }
-  expect indicator.ticket_after([thrice(600_000), [640_000], empty])
-    == weighed(4, 40_000, 0, 40_000)
-  expect indicator.ticket_after([thrice(600_000), [640_100], empty])
+  expect indicator.ticket_after([[600_000; 3], [640_000], empty]) == weighed(4, 40_000, 0, 40_000)
+  expect indicator.ticket_after([[600_000; 3], [640_100], empty])
     == Ticket { number: 5, outcome: :unsettled }
 }
 
 test "a fault outranks an overload, and only a steady overload outranks being unsettled" {
   var indicator = Indicator.new(usual)
-  expect indicator.ticket_after([thrice(900_000), [0], empty])?.outcome == :sensor_fault
-  expect indicator.ticket_after([thrice(810_000), [1_000_000], empty])?.outcome == :overload
+  expect indicator.ticket_after([[900_000; 3], [0], empty])?.outcome == :sensor_fault
+  expect indicator.ticket_after([[810_000; 3], [1_000_000], empty])?.outcome == :overload
   expect indicator.ticket_after([[900_000], empty])?.outcome == :unsettled
-  expect indicator.ticket_after([[810_000], thrice(790_000), empty])
-    == weighed(4, 59_000, 0, 59_000)
+  expect indicator.ticket_after([[810_000], [790_000; 3], empty]) == weighed(4, 59_000, 0, 59_000)
 }
 
 test "a visit starts at 20 divisions, and a fault before that isn't part of it" {
   var indicator = Indicator.new(usual)
-  expect indicator.ticket_after([[0], thrice(203_899), empty, [0]]) is none
-  expect indicator.ticket_after([thrice(203_900), [203_000], thrice(203_699)])
-    == weighed(1, 400, 0, 400)
+  expect indicator.ticket_after([[0], [203_899; 3], empty, [0]]) is none
+  expect indicator.ticket_after([[203_900; 3], [203_000], [203_699; 3]]) == weighed(1, 400, 0, 400)
 }
 
 test "a steady underload ends a visit" {
   var indicator = Indicator.new(usual)
-  expect indicator.ticket_after([thrice(300_000), thrice(100_000)]) == weighed(1, 10_000, 0, 10_000)
+  expect indicator.ticket_after([[300_000; 3], [100_000; 3]]) == weighed(1, 10_000, 0, 10_000)
 }
 
 test "zeroing during a visit can end it, and the ticket has the gross that was displayed" {
@@ -186,7 +182,8 @@ test "zeroing during a visit can end it, and the ticket has the gross that was d
 test "a ticket with no weight clears a tare that a load stood under, from the next count on" {
   var indicator = Indicator.new(usual)
   indicator.set_tare(1_000)
-  _ = indicator.displays([300_000, 300_000, 300_000, 400_000, 200_000, 200_000])
+  _ = indicator.displays([300_000; 3])
+  _ = indicator.displays([400_000, 200_000, 200_000])
   (display, ticket) = indicator.push(200_000)
   expect display == :weights(Weights { gross_kg: 0, net_kg: -1_000, is_steady: true })
   expect ticket == Ticket { number: 1, outcome: :unsettled }
@@ -204,7 +201,7 @@ test "a ticket can be printed" {
 
 test "lorries with no steady empty deck between them share a ticket, for the heavier" {
   var indicator = Indicator.new(usual)
-  expect indicator.ticket_after([thrice(600_000), [200_000, 200_000], thrice(300_000), empty])
+  expect indicator.ticket_after([[600_000; 3], [200_000, 200_000], [300_000; 3], empty])
     == weighed(1, 40_000, 0, 40_000)
 }
 
@@ -222,27 +219,30 @@ fn Indicator.grosses(edit self, counts: [Int]) -> List<Int> {
   })
 }
 
-// Weighs a lorry that's 43,700 kg if the zero has moved to 200,090, and 43,720 kg if it hasn't.
-fn Indicator.weigh_lorry(edit self) -> Ticket? { @ticket_after([thrice(637_140), thrice(200_090)]) }
+// Shows whether tracking has moved the zero. This load weighs 43,700 kg if the zero is at 200,090,
+// and 43,720 kg if it's still at 200,000.
+fn Indicator.weigh_borderline_load(edit self) -> Ticket? {
+  @ticket_after([[637_140; 3], [200_090; 3]])
+}
 
 test "tracking moves the zero after a window of steady readings with a gross of 0" {
   (times, kg) = each((5, 43_700), (4, 43_720))
   var indicator = tracking()
   _ = indicator.displays(List.filled(times, 200_090))
-  expect indicator.weigh_lorry() == weighed(1, kg, 0, kg)
+  expect indicator.weigh_borderline_load() == weighed(1, kg, 0, kg)
 }
 
 test "tracking is off in a new indicator" {
   var indicator = Indicator.new(usual)
   _ = indicator.displays([200_090; 5])
-  expect indicator.weigh_lorry() == weighed(1, 43_720, 0, 43_720)
+  expect indicator.weigh_borderline_load() == weighed(1, 43_720, 0, 43_720)
 }
 
 test "tracking's run starts afresh once it has moved the zero" {
   (times, kg) = each((3, 43_700), (2, 43_720))
   var indicator = tracking()
   _ = indicator.displays([200_090; 5])
-  expect indicator.ticket_after([List.filled(times, 200_180), thrice(637_240), thrice(200_180)])
+  expect indicator.ticket_after([List.filled(times, 200_180), [637_240; 3], [200_180; 3]])
     == weighed(1, kg, 0, kg)
 }
 
@@ -269,7 +269,7 @@ test "a sensor fault breaks tracking's run" {
   var indicator = tracking()
   _ = indicator.displays([200_090, 200_090, 200_090, 200_090, 0])
   _ = indicator.displays([200_090; 4])
-  expect indicator.weigh_lorry() == weighed(1, 43_720, 0, 43_720)
+  expect indicator.weigh_borderline_load() == weighed(1, 43_720, 0, 43_720)
 }
 
 test "turning tracking off breaks its run" {
@@ -278,7 +278,7 @@ test "turning tracking off breaks its run" {
   indicator.set_zero_tracking(false)
   indicator.set_zero_tracking(true)
   _ = indicator.displays([200_090; 2])
-  expect indicator.weigh_lorry() == weighed(1, 43_720, 0, 43_720)
+  expect indicator.weigh_borderline_load() == weighed(1, 43_720, 0, 43_720)
 }
 
 test "turning tracking on again doesn't break its run" {
@@ -286,7 +286,7 @@ test "turning tracking on again doesn't break its run" {
   _ = indicator.displays([200_090; 4])
   indicator.set_zero_tracking(true)
   _ = indicator.displays([200_090])
-  expect indicator.weigh_lorry() == weighed(1, 43_700, 0, 43_700)
+  expect indicator.weigh_borderline_load() == weighed(1, 43_700, 0, 43_700)
 }
 
 test "the zero key and a tare don't break tracking's run" {
@@ -300,23 +300,23 @@ test "the zero key and a tare don't break tracking's run" {
 
 test "the reading that ends a visit counts towards tracking's run" {
   var indicator = tracking()
-  expect indicator.weigh_lorry() == weighed(1, 43_720, 0, 43_720)
+  expect indicator.weigh_borderline_load() == weighed(1, 43_720, 0, 43_720)
   _ = indicator.displays([200_090; 2])
-  expect indicator.weigh_lorry() == weighed(2, 43_700, 0, 43_700)
+  expect indicator.weigh_borderline_load() == weighed(2, 43_700, 0, 43_700)
 }
 
 test "tracking works with a tare in force, and leaves it alone" {
   var indicator = tracking()
   indicator.set_tare(12_500)
   _ = indicator.displays([200_090; 5])
-  expect indicator.weigh_lorry() == weighed(1, 43_700, 12_500, 31_200)
+  expect indicator.weigh_borderline_load() == weighed(1, 43_700, 12_500, 31_200)
 }
 
 test "tracking doesn't follow a net of 0" {
   var indicator = tracking()
   indicator.set_tare(12_500)
   expect indicator.displays([325_090; 9]).all(each => each is :weights(shown) and shown.net_kg == 0)
-  expect indicator.ticket_after([thrice(637_140), empty]) == weighed(1, 43_720, 12_500, 31_220)
+  expect indicator.ticket_after([[637_140; 3], empty]) == weighed(1, 43_720, 12_500, 31_220)
 }
 
 test "turning tracking off leaves the zero where it is" {
@@ -331,7 +331,7 @@ test "tracking carries on from where the zero key left the zero" {
   var indicator = tracking()
   expect indicator.grosses([203_000; 3]) == [300; 3]
   indicator.set_zero()
-  expect indicator.ticket_after([[203_090; 5], thrice(640_140), thrice(203_090)])
+  expect indicator.ticket_after([[203_090; 5], [640_140; 3], [203_090; 3]])
     == weighed(1, 43_700, 0, 43_700)
 }
 
@@ -343,7 +343,7 @@ fn creep(first: Int, last: Int) -> List<Int> {
 test "tracking keeps rain off the display and the ticket" {
   var indicator = tracking()
   expect indicator.grosses(creep(200_000, 204_320)).all(kg => kg == 0)
-  expect indicator.ticket_after([thrice(641_270), thrice(204_320)]) == weighed(1, 43_700, 0, 43_700)
+  expect indicator.ticket_after([[641_270; 3], [204_320; 3]]) == weighed(1, 43_700, 0, 43_700)
 }
 
 test "without tracking, that rain stops the tickets" {
@@ -380,18 +380,18 @@ test "a slow load is taken for rain, and tickets are light once it's suddenly go
   var indicator = tracking()
   expect indicator.grosses(creep(200_000, 202_000) + [202_000; 6]).all(kg => kg == 0)
   expect indicator.grosses([200_000; 30]) == [-200; 30]
-  expect indicator.ticket_after([thrice(600_000), empty])
+  expect indicator.ticket_after([[600_000; 3], empty])
     == weighed(1, 39_800, 0, 39_800, empty_deck_kg: -200)
 }
 
 test "tracking doesn't catch up with half a division that a lorry leaves behind" {
   var indicator = tracking()
-  expect indicator.ticket_after([thrice(600_000), thrice(200_100)]) == weighed(1, 40_000, 0, 40_000)
+  expect indicator.ticket_after([[600_000; 3], [200_100; 3]]) == weighed(1, 40_000, 0, 40_000)
   expect indicator.grosses([200_100; 30]) == [20; 30]
 }
 
 // This weighs 43,700 kg.
-const lorry: List<Int> = [637_000, 637_000, 637_000]
+const lorry: List<Int> = [637_000; 3]
 
 // Returns each ticket that those counts issue, as it's printed.
 fn Indicator.printed(edit self, runs: [List<Int>]) -> List<Text> {
@@ -421,7 +421,7 @@ test "zeroing under a car shows on the next lorry's ticket" {
   var indicator = Indicator.new(usual)
   _ = indicator.displays([211_000; 3])
   indicator.set_zero()
-  expect indicator.printed([thrice(211_000), empty, lorry, empty]) == [
+  expect indicator.printed([[211_000; 3], empty, lorry, empty]) == [
     "Ticket 1: gross 1100 kg, tare 0 kg, net 1100 kg",
     "Ticket 2: gross 42600 kg, tare 0 kg, net 42600 kg, empty deck read -1100 kg",
   ]
@@ -429,7 +429,8 @@ test "zeroing under a car shows on the next lorry's ticket" {
 
 test "zeroing during a visit doesn't change what its empty deck read" {
   var indicator = Indicator.new(usual)
-  _ = indicator.displays(thrice(199_000) + thrice(211_000))
+  _ = indicator.displays([199_000; 3])
+  _ = indicator.displays([211_000; 3])
   indicator.set_zero()
   expect indicator.printed([[211_000]])
     == ["Ticket 1: gross 1100 kg, tare 0 kg, net 1100 kg, empty deck read -100 kg"]
@@ -437,7 +438,7 @@ test "zeroing during a visit doesn't change what its empty deck read" {
 
 test "a fault, a moving reading and a refused zero don't change what the empty deck read" {
   var indicator = Indicator.new(usual)
-  _ = indicator.displays(thrice(187_000))
+  _ = indicator.displays([187_000; 3])
   expect indicator.set_zero() fails :out_of_range
   expect indicator.printed([[0, 200_000], lorry, empty])
     == ["Ticket 1: gross 43700 kg, tare 0 kg, net 43700 kg, empty deck read -1300 kg"]
@@ -445,26 +446,26 @@ test "a fault, a moving reading and a refused zero don't change what the empty d
 
 test "the empty deck's reading is the rounded gross from before the visit" {
   var indicator = Indicator.new(usual)
-  expect indicator.printed([thrice(200_100), thrice(637_100), empty, lorry, empty]) == [
+  expect indicator.printed([[200_100; 3], [637_100; 3], empty, lorry, empty]) == [
     "Ticket 1: gross 43720 kg, tare 0 kg, net 43720 kg, empty deck read 20 kg",
     "Ticket 2: gross 43700 kg, tare 0 kg, net 43700 kg",
   ]
 
   indicator = Indicator.new(usual)
-  expect indicator.printed([thrice(200_099), lorry, thrice(203_000)])
+  expect indicator.printed([[200_099; 3], lorry, [203_000; 3]])
     == ["Ticket 1: gross 43700 kg, tare 0 kg, net 43700 kg"]
 }
 
 test "the reading that ends one visit is the next one's empty deck" {
   var indicator = Indicator.new(usual)
-  expect indicator.printed([lorry, thrice(203_000), lorry, empty]) == [
+  expect indicator.printed([lorry, [203_000; 3], lorry, empty]) == [
     "Ticket 1: gross 43700 kg, tare 0 kg, net 43700 kg",
     "Ticket 2: gross 43700 kg, tare 0 kg, net 43700 kg, empty deck read 300 kg",
   ]
 }
 
 // This weighs 17,500 kg.
-const van: List<Int> = [375_000, 375_000, 375_000]
+const van: List<Int> = [375_000; 3]
 
 fn tared() -> Indicator {
   var indicator = Indicator.new(usual)
@@ -526,17 +527,13 @@ test "a fault under a lorry that stood steady uses up its tare" {
 
 test "a restart on a wet deck keeps the zero, and carries on with the tickets' numbers" {
   var indicator = tracking()
-  expect indicator.printed([
-    creep(200_000, 204_320),
-    [204_320; 9],
-    thrice(641_320),
-    thrice(204_320),
-  ]) == ["Ticket 1: gross 43700 kg, tare 0 kg, net 43700 kg"]
+  expect indicator.printed([creep(200_000, 204_320), [204_320; 9], [641_320; 3], [204_320; 3]])
+    == ["Ticket 1: gross 43700 kg, tare 0 kg, net 43700 kg"]
   expect indicator.zero == 204_320 and indicator.tickets_issued == 1
 
   indicator = Indicator.restart(usual, indicator.zero, indicator.tickets_issued)
   expect indicator.displays([204_320; 3]) == [moving(0), moving(0), steady(0)]
-  expect indicator.printed([thrice(641_320), thrice(204_320)])
+  expect indicator.printed([[641_320; 3], [204_320; 3]])
     == ["Ticket 2: gross 43700 kg, tare 0 kg, net 43700 kg"]
 }
 
@@ -546,14 +543,14 @@ test "a restart loses the visit and the tare, and tracking is off" {
   _ = indicator.displays(lorry)
   indicator = Indicator.restart(usual, indicator.zero, indicator.tickets_issued)
   expect indicator.displays([200_090; 9]).last() == steady(0)
-  expect indicator.weigh_lorry() == weighed(1, 43_720, 0, 43_720)
+  expect indicator.weigh_borderline_load() == weighed(1, 43_720, 0, 43_720)
 }
 
 test "a restart takes a zero up to 2% from the empty count, and up to 10^15 tickets" {
   zero = each(188_000, 212_000)
   issued = each(0, 1_000_000_000_000_000)
   var indicator = Indicator.restart(usual, zero, issued)
-  expect indicator.ticket_after([thrice(zero + 437_000), thrice(zero)])
+  expect indicator.ticket_after([[zero + 437_000; 3], [zero; 3]])
     == weighed(issued + 1, 43_700, 0, 43_700)
 }
 
@@ -595,15 +592,18 @@ test "a refused restart says why" {
   panic("the restart was accepted")
 }
 
+// Returns a window of one count, and then a window of the other.
+fn waver(high: Int, low: Int) -> List<Int> { [high; 3][..] + [low; 3] }
+
 test "a load that wavers around 20 divisions gets one ticket" {
   var indicator = Indicator.new(usual)
-  wavering = List.filled(4, thrice(203_900) + thrice(203_899))
+  wavering = List.filled(4, waver(203_900, 203_899))
   expect indicator.ticket_after(wavering + [empty]) == weighed(1, 400, 0, 400)
 }
 
 test "a visit ends at a steady 18 divisions, and not at 19" {
   var indicator = Indicator.new(usual)
-  expect indicator.displays(lorry + thrice(203_700)).last() == steady(380)
+  expect indicator.displays(lorry + [203_700; 3]).last() == steady(380)
 
   // The window's mean is 203,699 from the second of these.
   expect indicator.ticket_after([[203_699, 203_699]]) == weighed(1, 43_700, 0, 43_700)
@@ -613,14 +613,14 @@ test "a visit ends at a steady 18 divisions, and not at 19" {
 test "a steady 19 divisions is one of the visit's steady readings, for its gross and its tare" {
   var indicator = Indicator.new(usual)
   indicator.set_tare(100)
-  expect indicator.ticket_after([[204_000], thrice(203_750), empty]) == weighed(1, 380, 100, 280)
+  expect indicator.ticket_after([[204_000], [203_750; 3], empty]) == weighed(1, 380, 100, 280)
   expect indicator.displays([200_000]) == [steady(0)]
 }
 
 test "rain that wavers as it creeps past 20 divisions, and then dries, gets one ticket" {
   var indicator = Indicator.new(usual)
   levels = creep(203_800, 204_000) + creep(204_000, 203_800)
-  wavering = levels.flat_map(count => thrice(count + 20) + thrice(count - 20))
+  wavering = levels.flat_map(count => waver(count + 20, count - 20))
   expect indicator.ticket_after([wavering, empty]) == weighed(1, 400, 0, 400, empty_deck_kg: 380)
 }
 
@@ -628,20 +628,20 @@ test "rain past the 2% stops the tickets at 19 divisions, and not at 18" {
   (count, tickets) = each((215_700, 0), (215_699, 2))
   var indicator = tracking()
   _ = indicator.displays(creep(200_000, 212_000) + [212_000; 9])
-  wet = thrice(count)
+  wet = [count; 3]
   expect indicator.printed([wet, lorry, wet, lorry, wet]).size == tickets
 }
 
 test "an empty deck that shows 19 divisions is taken for the last lorry, as the README warns" {
   var indicator = tared()
-  _ = indicator.displays(lorry + thrice(203_800))
+  _ = indicator.displays(lorry + [203_800; 3])
   indicator.set_tare(8_000)
   expect indicator.ticket_after([[203_800], empty]) == weighed(1, 43_700, 8_000, 35_700)
 }
 
 test "a lorry that's on the deck through a power cut gets one ticket, with no tare" {
   var indicator = tared()
-  _ = indicator.displays(thrice(199_000) + lorry)
+  _ = indicator.displays([199_000; 3] + lorry)
   indicator = Indicator.restart(usual, indicator.zero, indicator.tickets_issued)
   expect indicator.printed([lorry, empty]) == ["Ticket 1: gross 43700 kg, tare 0 kg, net 43700 kg"]
 }
@@ -658,7 +658,7 @@ test "a restart gives the zero key no fresh 2%" {
 
 test "a steady overload uses up the tare" {
   var indicator = tared()
-  expect indicator.printed([thrice(900_000), empty, lorry, empty])
+  expect indicator.printed([[900_000; 3], empty, lorry, empty])
     == ["Ticket 1: Overload", "Ticket 2: gross 43700 kg, tare 0 kg, net 43700 kg"]
 }
 
@@ -680,7 +680,7 @@ test "a ticket mentions an empty deck that moved after it was zeroed" {
   var indicator = Indicator.new(usual)
   _ = indicator.displays([199_000; 3])
   indicator.set_zero()
-  expect indicator.printed([thrice(198_000), thrice(636_000), thrice(199_000)])
+  expect indicator.printed([[198_000; 3], [636_000; 3], [199_000; 3]])
     == ["Ticket 1: gross 43700 kg, tare 0 kg, net 43700 kg, empty deck read -100 kg"]
 }
 

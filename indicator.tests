@@ -266,6 +266,15 @@ test "a visit that was unsettled, overloaded or faulty gets a ticket with no wei
     == Ticket { number: 5, outcome: :unsettled }
 }
 
+test "a load that keeps moving gets no weight on its ticket" {
+  // A division is 131 counts, and each window of the load spans 133.
+  settings = Settings { ..usual, empty_count: 262_144, test_count: 524_288, window: 20 }
+  var indicator = Indicator.new(settings)
+  rising = List.filled_by(100, at => 300_000 + 7 * at)
+  expect indicator.ticket_after([rising, [262_144; 20]])
+    == Ticket { number: 1, outcome: :unsettled }
+}
+
 test "a fault outranks an overload, and only a steady overload outranks being unsettled" {
   var indicator = Indicator.new(usual)
   expect indicator.ticket_after([[900_000; 3], [0], empty])?.outcome == :sensor_fault

@@ -27,13 +27,6 @@ test "a lorry that crosses is weighed to within a kilogram" {
     == ["Ticket 1: gross 17500 kg, tare 0 kg, net 17500 kg"]
 }
 
-test "a load that keeps moving gets no weight on its ticket" {
-  var display = Indicator.new(settings)
-  counts = List.filled_by(100, at => 300_000 + 7 * at) + List.filled(20, 262_144)
-  expect counts.filter_map(count => display.push(count).1)
-    == [Ticket { number: 1, outcome: :unsettled }]
-}
-
 test "a capacity as high as the sensor's saturation hides an overload, as the README warns" {
   var bridge = Weighbridge.new(Settings { ..settings, capacity_kg: 100_000 })
   expect bridge.tickets(too_heavy) == ["Ticket 1: gross 100000 kg, tare 0 kg, net 100000 kg"]

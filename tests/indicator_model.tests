@@ -209,47 +209,53 @@ fn counts_near_zero(edit rng: random.Rng, settings: Settings, zero: Int) -> List
   })
 }
 
-// Gives both the same counts and keys, and returns the slow version as it ends up.
-fn compare(seed: Int, uses_tracking: Bool, has_power_cuts: Bool = false) -> Model {
+// An action is chosen in proportion to its share.
+table Action     | share: Int {
+  zero_key       | 4
+  tare_key       | 4
+  sensor_fault   | 1
+  any_load       | 31
+  tracking_key   | 8
+  load_near_zero | 32
+  power_cut      | 4
+}
+
+const basic_actions: List<Action> = [:zero_key, :tare_key, :sensor_fault, :any_load]
+const tracking_actions: List<Action> = basic_actions + [Action.tracking_key, :load_near_zero]
+
+const actions_per_comparison = 210
+
+// Gives both the same random series of those actions, and returns the slow version as it ends up.
+fn compare(seed: Int, actions: [Action]) -> Model {
   var rng = random.new(seed)
   settings = any_settings(edit rng)
+  choices = actions.flat_map(action => List.filled(action.share, action))
   var real = Indicator.new(settings), model = Model { settings, zero: settings.empty_count }
-  for _ in 0..200 {
-    if has_power_cuts and rng.below(20) == 0 {
-      real = Indicator.restart(settings, real.zero, real.tickets_issued)
-      model = model.after_power_cut()
-    }
-
-    match rng.below(if uses_tracking { 80 } else { 40 }) {
-      0..=3 => expect ({
-        real.set_zero()
-        true
-      } catch _ {
-        false
-      }) == model.set_zero()
-      4..=7 => {
+  for _ in 0..actions_per_comparison {
+    match choices[rng.below(choices.size)] {
+      :zero_key => expect accepts_zero(edit real) == model.set_zero()
+      :tare_key => {
         kg = settings.division_kg * (rng.below(200) - 10) + rng.below(2)
-        expect ({
-          real.set_tare(kg)
-          true
-        } catch _ {
-          false
-        }) == model.set_tare(kg)
+        expect accepts_tare(edit real, kg) == model.set_tare(kg)
       }
-      8 => {
+      :sensor_fault => {
         fault = [0, 1_048_575][rng.below(2)]
         expect real.push(fault) == model.push(fault)
       }
-      9..=39 => for count in any_counts(edit rng, settings, model.zero) {
+      :any_load => for count in any_counts(edit rng, settings, model.zero) {
         expect real.push(count) == model.push(count)
       }
-      40..=47 => {
+      :tracking_key => {
         is_on = rng.below(4) > 0
         real.set_zero_tracking(is_on)
         model.set_zero_tracking(is_on)
       }
-      else => for count in counts_near_zero(edit rng, settings, model.zero) {
+      :load_near_zero => for count in counts_near_zero(edit rng, settings, model.zero) {
         expect real.push(count) == model.push(count)
+      }
+      :power_cut => {
+        real = Indicator.restart(settings, real.zero, real.tickets_issued)
+        model = model.after_power_cut()
       }
     }
   }
@@ -257,21 +263,27 @@ fn compare(seed: Int, uses_tracking: Bool, has_power_cuts: Bool = false) -> Mode
   model
 }
 
-test "the indicator agrees with the slow version" (seed: Int) {
-  _ = compare(seed, uses_tracking: false)
+fn accepts_zero(edit indicator: Indicator) -> Bool {
+  indicator.set_zero() catch _ { return false }
+  true
 }
+
+fn accepts_tare(edit indicator: Indicator, kg: Int) -> Bool {
+  indicator.set_tare(kg) catch _ { return false }
+  true
+}
+
+test "the indicator agrees with the slow version" (seed: Int) { _ = compare(seed, basic_actions) }
 
 test "it still agrees as tracking is turned on and off" (seed: Int) {
-  _ = compare(seed, uses_tracking: true)
+  _ = compare(seed, tracking_actions)
 }
 
-test "it still agrees across power cuts" (seed: Int) {
-  _ = compare(seed, uses_tracking: true, has_power_cuts: true)
-}
+test "it still agrees across power cuts" (seed: Int) { _ = compare(seed, Action.all) }
 
 test "those comparisons reach every kind of ticket" {
-  uses_tracking = each(false, true)
-  models = List.filled_by(20, seed => compare(seed, uses_tracking))
+  actions = each(basic_actions, tracking_actions)
+  models = List.filled_by(20, seed => compare(seed, actions))
   outcomes = models.flat_map(model => model.tickets.map(ticket => ticket.outcome))
   for sign in -1..=1 {
     expect outcomes.count(each => each is :weighed(got) and got.empty_deck_kg.sign() == sign) >= 10
@@ -283,7 +295,7 @@ test "those comparisons reach every kind of ticket" {
 }
 
 test "those comparisons have tracking go up, go down, and stop at the 2%" {
-  steps = List.filled_by(40, seed => compare(seed, uses_tracking: true)).flat_map(run => run.steps)
+  steps = List.filled_by(40, seed => compare(seed, tracking_actions)).flat_map(run => run.steps)
   expect steps.count(step => step is some(counts) and counts > 0) >= 10
   expect steps.count(step => step is some(counts) and counts < 0) >= 10
   expect steps.count(step => step is none) >= 10
@@ -292,7 +304,7 @@ test "those comparisons have tracking go up, go down, and stop at the 2%" {
 test "those comparisons have weighings and unsettled visits that leave a tare in force" {
   var outcomes = List<Outcome>()
   for seed in 0..60 {
-    model = compare(seed, uses_tracking: false)
+    model = compare(seed, basic_actions)
     for at, ticket in model.tickets {
       if model.tares_left[at] > 0 { outcomes.push(ticket.outcome) }
     }

@@ -21,7 +21,7 @@ import ./settings { max_stages }
 // step's products land in the same lanes.
 data Shape { width: Int, block_count: Int }
 
-// The first three are wide, and their index is their `scale`. Then come the narrow one, and single
+// The first three are wide, and their index is their `shift`. Then come the narrow one, and single
 // steps of one block and of two.
 const shapes = [
   Shape { width: 8, block_count: 1 },
@@ -45,23 +45,23 @@ pub type Batch<n, block_count, shape> {
 }
   claim are_rewound(@rewound, @bytes, shape)
 
-// Starts on a wide batch, whose steps have 8 << scale bytes.
-pub inline fn wide<n, scale>(bytes: [Block; 1 << scale]) -> Batch<n, 1 << scale, scale> {
-  require scale <= 2
+// Starts on a wide batch, whose steps have 8 << shift bytes.
+pub inline fn wide<n, shift>(bytes: [Block; 1 << shift]) -> Batch<n, 1 << shift, shift> {
+  require shift <= 2
 
   claim result.bytes == bytes_of(bytes)
 
   var shuffled = copy bytes
-  for _ in 0..scale {
+  for _ in 0..shift {
     before = shuffled
-    for pair in 0..(1 << scale) / 2 {
+    for pair in 0..(1 << shift) / 2 {
       [evens, odds] = unzipped<8>(before[2 * pair], before[2 * pair + 1])
       shuffled[pair] = evens
-      shuffled[(1 << scale) / 2 + pair] = odds
+      shuffled[(1 << shift) / 2 + pair] = odds
     }
   }
 
-  prove is_shuffle(shuffled, bytes_of(bytes), scale)
+  prove is_shuffle(shuffled, bytes_of(bytes), shift)
   Batch.of_shuffled(shuffled, proof_only(bytes_of(bytes)))
 }
 
@@ -115,7 +115,7 @@ inline fn unzipped<width>(first: Block, second: Block) -> [Block; 2] {
   halves
 }
 
-// Returns the effect of each step of a wide batch on one stage. Its shape is its scale.
+// Returns the effect of each step of a wide batch on one stage. Its shape is its shift.
 pub inline fn Batch.wide_effects(self, stage: Int) -> [u64; 8] {
   require 0 <= stage < n <= max_stages, shape <= 2
 
@@ -132,7 +132,7 @@ pub inline fn Batch.wide_effects(self, stage: Int) -> [u64; 8] {
   effects
 }
 
-// On this many stages, by scale, any effect fits in an i32. So one column can take all their
+// On this many stages, by shift, any effect fits in an i32. So one column can take all their
 // digits.
 const small_stage_counts = [6, 5, 4]
 

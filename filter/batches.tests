@@ -17,9 +17,9 @@ fn blocks_of<count>(bytes: [u8]) -> [Block; count] {
   loaded
 }
 
-fn wide_agrees<scale>(bytes: [u8]) -> Bool {
-  batch = wide<max_stages, scale>(blocks_of<1 << scale>(bytes))
-  plain = bytes[..64 << scale].chunks(8 << scale).map(plain_effect)
+fn wide_agrees<shift>(bytes: [u8]) -> Bool {
+  batch = wide<max_stages, shift>(blocks_of<1 << shift>(bytes))
+  plain = bytes[..64 << shift].chunks(8 << shift).map(plain_effect)
   [0, 1, 2, 3, 4, 5].all(stage => batch.wide_effects(stage) == plain.map(step => step[stage]))
 }
 

@@ -23,8 +23,8 @@ pub const min_period_size = 8
 
 pub fn suits(settings: Settings) -> Bool { settings.ratio is 64 | 128 | 256 }
 
-// A period has 8 << scale bytes.
-type Scale = Int where 0 <= it <= 2
+// A period has 8 << shift bytes.
+type Shift = Int where 0 <= it <= 2
 type WaitingSize = Int where 0 <= it < 32
 
 // The integrators only take whole periods. The bytes of an unfinished one wait at the end of
@@ -32,16 +32,16 @@ type WaitingSize = Int where 0 <= it < 32
 // the whole periods.
 pub type Filter {
   stages: Stages,
-  scale: Scale,
+  shift: Shift,
   saved: Saved,
   recent: Block,
   waiting_size: WaitingSize,
   chosen: ProofOnly<Settings>,
   taken: ProofOnly<Bits>,
 }
-  claim @waiting_size < 8 << @scale
-  claim @stages == @chosen.stages, 64 << @scale == @chosen.ratio, @taken.size % @chosen.ratio == 0
-  claim if @scale == 0 and @stages <= 4 {
+  claim @waiting_size < 8 << @shift
+  claim @stages == @chosen.stages, 64 << @shift == @chosen.ratio, @taken.size % @chosen.ratio == 0
+  claim if @shift == 0 and @stages <= 4 {
     @saved.is_right<u32>(@taken, @stages, @chosen.ratio)
   } else {
     @saved.is_right<u64>(@taken, @stages, @chosen.ratio)
@@ -66,10 +66,10 @@ pub fn Filter.new(settings: Settings) -> Filter {
 
   claim result.settings() == settings, result.bits() == []
 
-  scale = if settings.ratio == 64 { 0 } else if settings.ratio == 128 { 1 } else { 2 }
+  shift = if settings.ratio == 64 { 0 } else if settings.ratio == 128 { 1 } else { 2 }
   Filter {
     stages: settings.stages,
-    scale,
+    shift,
     saved: Saved.new(),
     recent: [0; 64],
     waiting_size: 0,
@@ -111,7 +111,7 @@ pub inline fn Filter.run(edit self, bytes: [u8], edit weights: [Weight]) -> Size
 
 // A batch writes all of its lanes, even if it's short of periods.
 pub inline fn Filter.room_for(self, size: Size) -> Int {
-  (((@waiting_size + size) >> (3 + @scale)) + 15) / 16 * 16
+  (((@waiting_size + size) >> (3 + @shift)) + 15) / 16 * 16
 }
 
 inline fn Filter.run_stages<n>(edit self, bytes: [u8], edit weights: [Weight]) -> Size {
@@ -119,7 +119,7 @@ inline fn Filter.run_stages<n>(edit self, bytes: [u8], edit weights: [Weight]) -
 
   claim result <= weights.size, @has_filtered(bits_of(bytes), weights[..result], old self)
 
-  match @scale {
+  match @shift {
     0 => if n <= 4 {
       @run_narrow<n>(bytes, edit weights)
     } else {
@@ -132,7 +132,7 @@ inline fn Filter.run_stages<n>(edit self, bytes: [u8], edit weights: [Weight]) -
 
 // With periods of 8 bytes and up to four stages, the gain is at most 2^24, so u32s are wide enough.
 simd fn Filter.run_narrow<n>(edit self, bytes: [u8], edit weights: [Weight]) -> Size {
-  proved require n == @stages, n <= 4, @scale == 0, @room_for(bytes.size) <= weights.size
+  proved require n == @stages, n <= 4, @shift == 0, @room_for(bytes.size) <= weights.size
 
   claim result <= weights.size, @has_filtered(bits_of(bytes), weights[..result], old self)
 
@@ -211,35 +211,35 @@ inline fn run_narrow_batch<n>(
   )
 }
 
-simd fn Filter.run_wide<n, scale>(edit self, bytes: [u8], edit weights: [Weight]) -> Size {
+simd fn Filter.run_wide<n, shift>(edit self, bytes: [u8], edit weights: [Weight]) -> Size {
   proved require n == @stages,
-    n > 4 or scale > 0,
-    @scale == scale,
+    n > 4 or shift > 0,
+    @shift == shift,
     @room_for(bytes.size) <= weights.size
 
   claim result <= weights.size, @has_filtered(bits_of(bytes), weights[..result], old self)
 
   var at = -@waiting_size, done: Size = 0
-  count = (bytes.size - at) >> (3 + scale)
-  spec size = 8 << scale
+  count = (bytes.size - at) >> (3 + shift)
+  spec size = 8 << shift
   spec chunk = Chunk { taken: @taken, bytes: @waiting() + bytes, stages: n, ratio: 8 * size }
-  var first = @start_chunk<scale>(bytes)
+  var first = @start_chunk<shift>(bytes)
   if count == 0 {
     proof chunk.ends(old self, self, bytes, weights[..0])
     return 0
   }
 
   proof chunk.starts()
-  var cascade = Cascade<u64, 8, n>.load(@saved, proof_only(@taken), proof_only(64 << scale))
-  while count - done > (if scale == 2 { 4 } else { 0 }) {
+  var cascade = Cascade<u64, 8, n>.load(@saved, proof_only(@taken), proof_only(64 << shift))
+  while count - done > (if shift == 2 { 4 } else { 0 }) {
     invariant done % 8 == 0
     invariant at == size * done - old @waiting_size, chunk.has_block(first, size * done)
     invariant chunk.is_filtered(cascade, weights, min(done, count))
     decreases count - done
 
-    batch = load_batch<1 << scale>(first, bytes, at)
+    batch = load_batch<1 << shift>(first, bytes, at)
     proof chunk.has_its_batch(batch, (old self).waiting(), bytes, size * done)
-    run_batch<n, scale, 1>(
+    run_batch<n, shift, 1>(
       edit cascade,
       batch,
       min(count - done, 8),
@@ -247,12 +247,12 @@ simd fn Filter.run_wide<n, scale>(edit self, bytes: [u8], edit weights: [Weight]
       done,
       proof_only(chunk),
     )
-    (done, at) = (done + 8, at + (64 << scale))
+    (done, at) = (done + 8, at + (64 << shift))
     first = blocks.load(bytes[min(at, bytes.size)..])
   }
 
   // Up to four long periods take less work as two steps each, which leaves half as many blocks.
-  if scale == 2 and done < count {
+  if shift == 2 and done < count {
     batch = load_batch<2>(first, bytes, at)
     proof chunk.has_its_batch(batch, (old self).waiting(), bytes, size * done)
     run_batch<n, 1, 2>(edit cascade, batch, count - done, edit weights, done, proof_only(chunk))
@@ -264,17 +264,17 @@ simd fn Filter.run_wide<n, scale>(edit self, bytes: [u8], edit weights: [Weight]
   count
 }
 
-// Takes in `count` periods, which each have one or two steps of 8 << scale bytes, and stores their
+// Takes in `count` periods, which each have one or two steps of 8 << shift bytes, and stores their
 // weights after the `done` that are there.
-inline fn run_batch<n, scale, steps>(
+inline fn run_batch<n, shift, steps>(
   edit cascade: Cascade<u64, 8, n>,
-  bytes: [Block; 1 << scale],
+  bytes: [Block; 1 << shift],
   count: Int,
   edit weights: [Weight],
   done: Size,
   chunk: ProofOnly<Chunk>,
 ) {
-  spec size = steps * (8 << scale)
+  spec size = steps * (8 << shift)
 
   require 1 <= count <= 8 / steps
   proved require done + 8 <= weights.size, chunk.stages == n, chunk.ratio == 8 * size
@@ -283,11 +283,11 @@ inline fn run_batch<n, scale, steps>(
 
   claim chunk.is_filtered(cascade, weights, done + count)
 
-  spec each_step = chunk.steps(size * done, 8 << scale)
+  spec each_step = chunk.steps(size * done, 8 << shift)
   spec each_period = chunk.steps(size * done, size)
-  batch = batches.wide<n, scale>(bytes)
-  spread = byte_spreads[8 << scale]
-  proof chunk.has_its_steps(batch.bytes, size * done, 8 << scale, count * steps)
+  batch = batches.wide<n, shift>(bytes)
+  spread = byte_spreads[8 << shift]
+  proof chunk.has_its_steps(batch.bytes, size * done, 8 << shift, count * steps)
   proof chunk.has_its_periods(done, count)
   prove every k in 0..count + 1 { each_period.through(k) == each_step.through(k * steps) }
   after_steps = cascade.integrate(
@@ -300,24 +300,24 @@ inline fn run_batch<n, scale, steps>(
   for k in 0..8 { integrated[k] = after_steps[((k + 1) * steps - 1) % 8] }
 
   [oldest, middle, newest] = cascade.comb(count, integrated, proof_only(each_period))
-  proof wide_sums_give_weights<n, (5 + scale + steps) * n>(
+  proof wide_sums_give_weights<n, (5 + shift + steps) * n>(
     oldest, middle, newest, each_period, count,
   )
   output.store_row<8>(
     edit weights,
     done,
-    k => correction.wide_weight<n, (5 + scale + steps) * n>(oldest[k], middle[k], newest[k]),
+    k => correction.wide_weight<n, (5 + shift + steps) * n>(oldest[k], middle[k], newest[k]),
   )
 }
 
 // Returns the first block of the waiting bytes and the chunk together, and keeps the chunk's end.
-inline fn Filter.start_chunk<scale>(edit self, bytes: [u8]) -> Block {
+inline fn Filter.start_chunk<shift>(edit self, bytes: [u8]) -> Block {
   spec all = (old self).waiting() + bytes
 
-  proved require @scale == scale
+  proved require @shift == shift
 
   claim every k in 0..64 { result[k] == byte_at(all, k) }
-  claim @waiting_size == all.size % (8 << scale), @waiting() == all[all.size - @waiting_size..]
+  claim @waiting_size == all.size % (8 << shift), @waiting() == all[all.size - @waiting_size..]
   claim @saved == old @saved, @taken == old @taken, @chosen == old @chosen
 
   head = blocks.load(bytes)
@@ -328,7 +328,7 @@ inline fn Filter.start_chunk<scale>(edit self, bytes: [u8]) -> Block {
     blocks.join(@recent, head, 64 - bytes.size)
   }
 
-  @waiting_size = (@waiting_size + bytes.size) % (8 << scale)
+  @waiting_size = (@waiting_size + bytes.size) % (8 << shift)
   first
 }
 

@@ -51,30 +51,30 @@ proof fn a_high_digit_is_zero(run: [u8], stage: Int, digit: Int) {
   }
 }
 
-proof fn wide_columns_fit(bytes: [u8], scale: Int, stage: Int) {
-  require 0 <= scale <= 2, 0 <= stage < max_stages
+proof fn wide_columns_fit(bytes: [u8], shift: Int, stage: Int) {
+  require 0 <= shift <= 2, 0 <= stage < max_stages
   claim every step in 0..8 {
-    run = run_of(bytes, scale, step)
-    effect = step_effect(bytes, 8 << scale, step, stage)
-    if stage < small_stage_counts[scale] {
+    run = run_of(bytes, shift, step)
+    effect = step_effect(bytes, 8 << shift, step, stage)
+    if stage < small_stage_counts[shift] {
       effect == column_total(run, stage, 0, 6) and fits(effect)
     } else {
       (low, high) = (column_total(run, stage, 0, 2), column_total(run, stage, 2, 6))
       effect == low + (1 << 16) * high and fits(low) and fits(high)
     }
   } by {
-    a_steps_columns(step_of(bytes, 8 << scale, step), stage)
-    a_wide_effect_is_small(step_of(bytes, 8 << scale, step), scale, stage)
+    a_steps_columns(step_of(bytes, 8 << shift, step), stage)
+    a_wide_effect_is_small(step_of(bytes, 8 << shift, step), shift, stage)
   }
 }
 
-proof fn a_wide_effect_is_small(run: [u8], scale: Int, stage: Int) {
-  require 0 <= scale <= 2, 0 <= stage < max_stages, run.size == 8 << scale
+proof fn a_wide_effect_is_small(run: [u8], shift: Int, stage: Int) {
+  require 0 <= shift <= 2, 0 <= stage < max_stages, run.size == 8 << shift
   claim 0
     <= exact.effect(bits_of(run), stage)
-    < if stage < small_stage_counts[scale] { 1 << 31 } else { 1 << 40 }
+    < if stage < small_stage_counts[shift] { 1 << 31 } else { 1 << 40 }
 
-  spreads.ones_have_the_most_effect(bits_of(run), 64 << scale, stage)
+  spreads.ones_have_the_most_effect(bits_of(run), 64 << shift, stage)
   spreads.spreads_are_binomials(64)
   spreads.spreads_are_binomials(128)
   spreads.spreads_are_binomials(256)

@@ -34,6 +34,8 @@ const shapes = [
 
 const shape_count = 6
 const narrow_shape = 3
+const one_block_shape = 4
+const two_block_shape = 5
 const max_blocks = 4
 const max_digits = 6
 
@@ -158,11 +160,20 @@ pub inline fn single_effect<n, block_count>(bytes: [Block; block_count]) -> Regi
 
   claim holds(result, n, bits_of(bytes_of(bytes)))
 
-  batch = Batch<n, block_count, narrow_shape + block_count>.of_shuffled(
-    bytes,
-    proof_only(bytes_of(bytes)),
-  )
-  var totals: [Lanes; 12] = [[0; 16]; 12]
+  if block_count == 1 {
+    effect_in_shape<n, block_count, one_block_shape>(bytes)
+  } else {
+    effect_in_shape<n, block_count, two_block_shape>(bytes)
+  }
+}
+
+inline fn effect_in_shape<n, block_count, shape>(bytes: [Block; block_count]) -> Registers {
+  require n <= max_stages
+
+  claim holds(result, n, bits_of(bytes_of(bytes)))
+
+  batch = Batch<n, block_count, shape>.of_shuffled(bytes, proof_only(bytes_of(bytes)))
+  var totals: [Lanes; max_columns] = [[0; 16]; max_columns]
   for stage in 0..n {
     at = first_columns[stage]
     if stage < 3 {
@@ -176,19 +187,18 @@ pub inline fn single_effect<n, block_count>(bytes: [Block; block_count]) -> Regi
   }
 
   spec unpacked = totals
-  columns.add_neighbors<4, 12>(edit totals, first_columns[n])
-  proof columns_make_a_single_effect(
-    unpacked,
-    totals[0],
-    bytes_of(bytes),
-    narrow_shape + block_count,
-    n,
-  )
+  columns.add_neighbors<max_columns>(edit totals, first_columns[n])
+  proof columns_make_a_single_effect(unpacked, totals[0], bytes_of(bytes), shape, n)
   columns.effect_of(totals[0], first_columns)
 }
 
-// The columns of a single step.
+// A single step has one column for each of the first three stages. Over its 128 bytes at most, the
+// other three have spreads of 4, 5 and 6 digits, at two to a column. That's 1, 1, 1, 2, 3 and 3
+// columns, and these are their running totals.
 const first_columns: columns.FirstColumns = [0, 1, 2, 3, 5, 8, 11]
+
+// This has one to spare, since add_neighbors needs an even number.
+const max_columns = 12
 
 // Returns the part of the effects on a stage that comes from digits first..end of the spreads.
 inline fn Batch.column<n, block_count, shape, first, end>(self, stage: Int) -> Lanes {

@@ -64,15 +64,18 @@ pub inline fn add_shifted<shift>(edit lanes: Lanes, more: Lanes) {
   for k in 0..16 { lanes[k] = lanes[k] +% (more[k] <<% shift) }
 }
 
-// Adds up each 2^rounds neighboring lanes of the first `used` columns, and packs the totals, in
-// order, at the start.
-pub inline fn add_neighbors<rounds, size>(edit columns: [Lanes; size], used: Int) {
-  proved require rounds == 4, size % 2 == 0, 1 <= used <= size <= 16
+// Each round adds neighboring lanes in pairs, so this many make one total of a column's 16.
+const pairing_rounds = 4
+
+// Adds up the lanes of each of the first `used` columns, and packs the totals, in order, into
+// columns[0]. It takes the columns two at a time, so there has to be an even number.
+pub inline fn add_neighbors<size>(edit columns: [Lanes; size], used: Int) {
+  proved require size % 2 == 0, 1 <= used <= size <= 16
 
   claim every column in 0..used { columns[0][column] == total((old columns)[column], 64, 0) }
 
   spec before = columns
-  for round in 1..rounds + 1 {
+  for round in 1..pairing_rounds + 1 {
     invariant are_grouped(columns, before, round - 1, 0, used * (16 >> (round - 1)))
 
     for row in 0..size / 2 {

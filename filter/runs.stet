@@ -21,6 +21,8 @@ pub const max_size = 64 * max_blocks
 const digit_counts = [1, 2, 3, 5, 6, 7]
 const max_digits = 7
 
+// A stage has a column for every two digits of its longest spread, so half of each of digit_counts,
+// rounded up. That's 1, 1, 2, 3, 3 and 4 columns, and these are their running totals.
 const first_columns: columns.FirstColumns = [0, 1, 2, 4, 7, 10, 14]
 const max_columns = 14
 
@@ -96,7 +98,7 @@ pub inline fn effect<n>(bytes: [u8]) -> Registers {
   }
 
   spec unpacked = totals
-  columns.add_neighbors<4, max_columns>(edit totals, first_columns[n])
+  columns.add_neighbors<max_columns>(edit totals, first_columns[n])
   proof columns_make_the_effect(unpacked, totals[0], bytes, n)
   columns.effect_of(totals[0], first_columns)
 }

@@ -23,8 +23,10 @@ pub const min_period_size = 8
 
 pub fn suits(settings: Settings) -> Bool { settings.ratio is 64 | 128 | 256 }
 
-// A period has 8 << shift bytes.
+// A period has 8 << shift bytes, so the ratio is 2^(min_ratio_bits + shift).
 type Shift = Int where 0 <= it <= 2
+const min_ratio_bits = 6
+
 type WaitingSize = Int where 0 <= it < 32
 
 // The integrators only take whole periods. The bytes of an unfinished one wait at the end of
@@ -207,7 +209,7 @@ inline fn run_narrow_batch<n>(
   output.store_row<16>(
     edit weights,
     done,
-    k => correction.narrow_weight<n, 6 * n>(oldest[k], middle[k], newest[k]),
+    k => correction.narrow_weight<n, min_ratio_bits * n>(oldest[k], middle[k], newest[k]),
   )
 }
 
@@ -239,7 +241,7 @@ simd fn Filter.run_wide<n, shift>(edit self, bytes: [u8], edit weights: [Weight]
 
     batch = load_batch<1 << shift>(first, bytes, at)
     proof chunk.has_its_batch(batch, (old self).waiting(), bytes, size * done)
-    run_batch<n, shift, 1>(
+    run_batch<n, shift, 1, (min_ratio_bits + shift) * n>(
       edit cascade,
       batch,
       min(count - done, 8),
@@ -255,7 +257,14 @@ simd fn Filter.run_wide<n, shift>(edit self, bytes: [u8], edit weights: [Weight]
   if shift == 2 and done < count {
     batch = load_batch<2>(first, bytes, at)
     proof chunk.has_its_batch(batch, (old self).waiting(), bytes, size * done)
-    run_batch<n, 1, 2>(edit cascade, batch, count - done, edit weights, done, proof_only(chunk))
+    run_batch<n, 1, 2, (min_ratio_bits + shift) * n>(
+      edit cascade,
+      batch,
+      count - done,
+      edit weights,
+      done,
+      proof_only(chunk),
+    )
   }
 
   @taken = proof_only(chunk.through(count))
@@ -265,8 +274,9 @@ simd fn Filter.run_wide<n, shift>(edit self, bytes: [u8], edit weights: [Weight]
 }
 
 // Takes in `count` periods, which each have one or two steps of 8 << shift bytes, and stores their
-// weights after the `done` that are there.
-inline fn run_batch<n, shift, steps>(
+// weights after the `done` that are there. The gain, which is the ratio to the power n, is
+// 2^gain_bits.
+inline fn run_batch<n, shift, steps, gain_bits>(
   edit cascade: Cascade<u64, 8, n>,
   bytes: [Block; 1 << shift],
   count: Int,
@@ -300,13 +310,11 @@ inline fn run_batch<n, shift, steps>(
   for k in 0..8 { integrated[k] = after_steps[((k + 1) * steps - 1) % 8] }
 
   [oldest, middle, newest] = cascade.comb(count, integrated, proof_only(each_period))
-  proof wide_sums_give_weights<n, (5 + shift + steps) * n>(
-    oldest, middle, newest, each_period, count,
-  )
+  proof wide_sums_give_weights<n, gain_bits>(oldest, middle, newest, each_period, count)
   output.store_row<8>(
     edit weights,
     done,
-    k => correction.wide_weight<n, (5 + shift + steps) * n>(oldest[k], middle[k], newest[k]),
+    k => correction.wide_weight<n, gain_bits>(oldest[k], middle[k], newest[k]),
   )
 }
 

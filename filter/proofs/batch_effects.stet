@@ -90,7 +90,12 @@ proof fn narrow_columns_are_effects(bytes: [u8], stage: Int) {
   }
 }
 
-spec fn has_single_columns(totals: [Lanes; 12], bytes: [u8], shape: Int, stage: Int) -> Bool {
+spec fn has_single_columns(
+  totals: [Lanes; max_columns],
+  bytes: [u8],
+  shape: Int,
+  stage: Int,
+) -> Bool {
   require 0 <= stage < max_stages
 
   at = first_columns[stage]
@@ -101,7 +106,7 @@ spec fn has_single_columns(totals: [Lanes; 12], bytes: [u8], shape: Int, stage: 
 }
 
 proof fn columns_make_a_single_effect(
-  totals: [Lanes; 12],
+  totals: [Lanes; max_columns],
   packed: Lanes,
   bytes: [u8],
   shape: Int,

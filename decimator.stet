@@ -93,6 +93,11 @@ pub fn Decimator.new(stages: Int, ratio: Int) -> Decimator fails Refusal {
 }
 
 fn quickest_filter(chosen: Settings) -> Filter {
+  // No ratio suits two of them, so it doesn't matter which is asked first.
+  claim (result is :short_periods(_)) == short_periods.suits(chosen)
+  claim (result is :medium_periods(_)) == medium_periods.suits(chosen)
+  claim (result is :long_periods(_)) == long_periods.suits(chosen)
+
   if short_periods.suits(chosen) { return :short_periods(short_periods.Filter.new(chosen)) }
   if medium_periods.suits(chosen) { return :medium_periods(medium_periods.Filter.new(chosen)) }
   if long_periods.suits(chosen) { return :long_periods(long_periods.Filter.new(chosen)) }

@@ -1,4 +1,5 @@
 // A filter for periods of whole bytes that fit in one or two blocks. It takes whole bytes.
+// It leaves the ratios of 64, 128 and 256 to short_periods, which is quicker for them.
 
 must not panic
 
@@ -14,12 +15,15 @@ import ./proofs/periods { completes }
 import ./proofs/spreads
 import ./registers { Registers, byte_spreads, holds }
 import ./settings { Settings }
+import ./short_periods
 
 pub const min_period_size = 8
 pub const max_period_size = 128
 
 pub fn suits(settings: Settings) -> Bool {
-  settings.ratio % 8 == 0 and 8 * min_period_size <= settings.ratio <= 8 * max_period_size
+  settings.ratio % 8 == 0
+    and 8 * min_period_size <= settings.ratio <= 8 * max_period_size
+    and not short_periods.suits(settings)
 }
 
 // The cascade only takes whole periods, so the bytes of an unfinished one wait here.

@@ -12,13 +12,11 @@ part filter/proofs/decimator
 
 import ./filter/any_ratio
 import ./filter/correction
-import ./filter/long_periods
-import ./filter/medium_periods
 import ./filter/model { Bits, bits_of }
 import ./filter/packer { Packer }
 import ./filter/proofs/periods { completes }
 import ./filter/settings { Settings }
-import ./filter/short_periods
+import ./filter/whole_bytes
 
 // The density of ones in the stream, from 0 for none of them to max_weight for all.
 pub type Weight = correction.Weight
@@ -29,13 +27,9 @@ pub type Refusal = settings.Refusal
 // push_bits works out up to this many weights at a time.
 const batch_size = 64
 
-// These all give the same weights, and each is the quickest for some ratios. All but any_ratio take
-// only whole bytes, which the packer makes for them.
-type Filter =
-  | any_ratio(any_ratio.Filter)
-  | long_periods(long_periods.Filter)
-  | medium_periods(medium_periods.Filter)
-  | short_periods(short_periods.Filter)
+// These give the same weights. whole_bytes is the quicker for the ratios that suit it, and the
+// packer makes its bytes.
+type Filter = any_ratio(any_ratio.Filter) | whole_bytes(whole_bytes.Filter)
 
 pub type Decimator {
   filter: Filter,
@@ -93,14 +87,7 @@ pub fn Decimator.new(stages: Int, ratio: Int) -> Decimator fails Refusal {
 }
 
 fn quickest_filter(chosen: Settings) -> Filter {
-  // No ratio suits two of them, so it doesn't matter which is asked first.
-  claim (result is :short_periods(_)) == short_periods.suits(chosen)
-  claim (result is :medium_periods(_)) == medium_periods.suits(chosen)
-  claim (result is :long_periods(_)) == long_periods.suits(chosen)
-
-  if short_periods.suits(chosen) { return :short_periods(short_periods.Filter.new(chosen)) }
-  if medium_periods.suits(chosen) { return :medium_periods(medium_periods.Filter.new(chosen)) }
-  if long_periods.suits(chosen) { return :long_periods(long_periods.Filter.new(chosen)) }
+  if whole_bytes.suits(chosen) { return :whole_bytes(whole_bytes.Filter.new(chosen)) }
   :any_ratio(any_ratio.Filter.new(chosen))
 }
 
@@ -113,9 +100,7 @@ pub fn Decimator.push(edit self, bytes: [u8]) -> List<Weight> {
 
   var weights = match edit @filter {
     :any_ratio(filter) => filter.push(bytes)
-    :long_periods(filter) => filter.push(bytes)
-    :medium_periods(filter) => filter.push(bytes)
-    :short_periods(filter) => filter.push(bytes)
+    :whole_bytes(filter) => filter.push(bytes)
   }
 
   prove @filter.has_filtered(bits_of(bytes), weights, old @filter)
@@ -200,27 +185,12 @@ fn Decimator.next_batch(edit self, bytes: [u8], edit at: Int, end: Int) -> (Size
       at += Int(min(i128(end - at), i128(filter.settings.ratio) * batch_size))
       count = filter.run(bytes, start, at, edit @batch)
     }
-    :long_periods(filter) => @packer.pack(
-      bytes,
-      edit at,
-      end,
-      batch_size * long_periods.min_period_size,
-      packed => { count = filter.run(packed, edit @batch) },
-    )
-    :medium_periods(filter) => @packer.pack(
-      bytes,
-      edit at,
-      end,
-      batch_size * medium_periods.min_period_size,
-      packed => { count = filter.run(packed, edit @batch) },
-    )
-    :short_periods(filter) => @packer.pack(
-      bytes,
-      edit at,
-      end,
-      batch_size * short_periods.min_period_size,
-      packed => { count = filter.run(packed, edit @batch) },
-    )
+    :whole_bytes(filter) => {
+      limit = batch_size * filter.min_period_size()
+      @packer.pack(bytes, edit at, end, limit, packed => {
+        count = filter.run(packed, edit @batch)
+      })
+    }
   }
 
   prove count <= batch_size, @filter.settings() == (old @filter).settings()

@@ -1,22 +1,18 @@
-// What the four kinds of filter have in common.
+// What the two kinds of filter have in common.
 
 part of decimator
 
 spec fn Filter.settings(self) -> Settings {
   match self {
     :any_ratio(filter) => filter.settings
-    :long_periods(filter) => filter.settings()
-    :medium_periods(filter) => filter.settings()
-    :short_periods(filter) => filter.settings()
+    :whole_bytes(filter) => filter.settings()
   }
 }
 
 spec fn Filter.bits(self) -> Bits {
   match self {
     :any_ratio(filter) => filter.bits()
-    :long_periods(filter) => filter.bits()
-    :medium_periods(filter) => filter.bits()
-    :short_periods(filter) => filter.bits()
+    :whole_bytes(filter) => filter.bits()
   }
 }
 

@@ -1,15 +1,5 @@
 import random
-
-fn plain_effect(bytes: [u8]) -> Registers {
-  var effect: Registers = [0; max_stages]
-  for byte in bytes {
-    for bit in reverse 0..8 {
-      registers.step<max_stages>(edit effect, u64((byte >> bit) & 1))
-    }
-  }
-
-  effect
-}
+import ./plain { plain_effect }
 
 fn blocks_of<count>(bytes: [u8]) -> [Block; count] {
   var loaded: [Block; count] = [[0; 64]; count]

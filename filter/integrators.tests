@@ -1,19 +1,6 @@
 import random
+import ./plain { plain_effect, plain_registers }
 import ./settings { Stages }
-
-// The plain integrators, which go a bit at a time and use no tables.
-fn plain_registers(before: Registers, bytes: [u8], start: Int, end: Int) -> Registers {
-  var registers = before
-  for at in start..end {
-    var input = u64((bytes[at / 8] >> (7 - at % 8)) & 1)
-    for edit register in registers {
-      register = register +% input
-      input = register
-    }
-  }
-
-  registers
-}
 
 fn agrees(before: Registers, bytes: [u8], start: Int, end: Int, stages: Stages) -> Bool {
   var fast = Integrators { registers: before }
@@ -76,7 +63,7 @@ test "every entry of the byte table is right" {
 }
 
 test "the fullest word fits the packed fields" {
-  fullest = plain_registers([0; 6], [0xff; 8], 0, 64)
+  fullest = plain_effect([0xff; 8])
   expect fullest == [64, 2_080, 45_760, 766_480, 10_424_128, 119_877_472]
   expect Packed.of(fullest).unpack() == fullest
 }

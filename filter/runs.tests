@@ -1,15 +1,5 @@
 import random
-
-fn plain_effect(bytes: [u8]) -> Registers {
-  var effect: Registers = [0; max_stages]
-  for byte in bytes {
-    for bit in reverse 0..8 {
-      registers.step<max_stages>(edit effect, u64((byte >> bit) & 1))
-    }
-  }
-
-  effect
-}
+import ./plain { plain_effect }
 
 test "a run of any size has the effect of its bits, one at a time" {
   var rng = random.new(1)

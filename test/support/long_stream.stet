@@ -4,10 +4,8 @@ import decimator { Decimator, Weight, max_weight }
 import parallel
 import random
 import decimator/simulator { Lorry, Sensor }
+import ./loops { one_for_each_loop }
 import ./moving_sums { MovingSums }
-
-// Stages and ratios for any_ratio, long_periods, medium_periods, and both loops of short_periods.
-const traffic_filters = [(4, 65_535), (4, 65_528), (6, 1_024), (6, 256), (4, 64)]
 
 // The largest sums that each loop can be given. One stage has no largest ratio, so it gets one that
 // needs more than 32 bits.
@@ -73,8 +71,8 @@ fn ones_read_as_full(stages: Int, ratio: Int) -> Bool {
 
 fn main() -> u8 {
   matches =
-    parallel.map(traffic_filters, ((stages, ratio)) => traffic_matches_moving_sums(stages, ratio))
-  for index, (stages, ratio) in traffic_filters {
+    parallel.map(one_for_each_loop, ((stages, ratio)) => traffic_matches_moving_sums(stages, ratio))
+  for index, (stages, ratio) in one_for_each_loop {
     if not matches[index] {
       Log.line("{stages} stages at a ratio of {ratio} differ from the moving sums")
       return 1

@@ -2,9 +2,7 @@
 
 import decimator { Decimator }
 import random
-
-// Stages and ratios for any_ratio, long_periods, medium_periods, and both loops of short_periods.
-const filters = [(4, 65_535), (4, 65_528), (6, 1_024), (6, 256), (4, 64)]
+import ./loops { one_for_each_loop }
 
 // SPEC.md allows seconds, and these take a small part of one, so a busy machine won't fail this.
 fn is_fast_enough(stages: Int, ratio: Int) -> Bool {
@@ -17,7 +15,7 @@ fn is_fast_enough(stages: Int, ratio: Int) -> Bool {
 }
 
 fn main() -> u8 {
-  for (stages, ratio) in filters {
+  for (stages, ratio) in one_for_each_loop {
     if not is_fast_enough(stages, ratio) {
       Log.line("{stages} stages at a ratio of {ratio} didn't filter 300 million bits in 5 seconds")
       return 1

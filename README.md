@@ -10,7 +10,7 @@ weights into a display, and one ticket for each lorry. A simulated sensor and lo
 Add it to your project with `stet add PATH/TO/THIS/FOLDER weighbridge/decimator`. That and the
 first build take [about three minutes](#what-it-costs-to-build).
 
-```stet
+```stet file=weights.stet
 import weighbridge/decimator { Decimator }
 import weighbridge/decimator/simulator { Sensor }
 
@@ -26,6 +26,14 @@ fn main() {
     }
   }
 }
+```
+
+It prints:
+
+```text output=weights.stet
+514457 counts, 38499983 g
+514458 counts, 38500136 g
+514457 counts, 38499983 g
 ```
 
 | Call | What it does |
@@ -51,7 +59,7 @@ fn main() {
 
 The indicator takes the filter's counts one at a time. This goes all the way from bits to a ticket:
 
-```stet
+```stet file=lorry.stet
 import weighbridge/decimator { Decimator }
 import weighbridge/decimator/indicator { Indicator, Settings }
 import weighbridge/decimator/simulator { Lorry, Sensor }
@@ -71,21 +79,18 @@ fn main() {
   indicator.set_tare(12_500)
   sensor.cross(Lorry { axles_kg: [6_850, 6_920, 9_140, 9_075] }, bits => {
     for count in filter.push(bits) {
-      (display, issued) = indicator.push(count)
-      match display {
-        :weights(shown) => Console.print("{shown.net_kg} kg net, steady: {shown.is_steady}")
-        :sensor_fault | :overload | :underload => Console.print("{display}")
-      }
-
+      (_display, issued) = indicator.push(count)
       if issued is some(ticket) { Console.print("{ticket}") }
     }
   })
 }
 ```
 
-It prints each display, and once the deck is empty and steady again:
+Once the deck is empty and steady again, it prints:
 
-    Ticket 1: gross 31980 kg, tare 12500 kg, net 19480 kg
+```text output=lorry.stet
+Ticket 1: gross 31980 kg, tare 12500 kg, net 19480 kg
+```
 
 | Call | What it does |
 |-|-|
@@ -164,10 +169,9 @@ leaves the zero where it is. Tracking goes by the gross, and leaves a tare alone
 ### After a power cut
 
 Saving the zero and the number of tickets is your program's job. Save them whenever they change, and
-before you print a ticket, so that no number is ever printed twice. Each run of this prints the next
-ticket:
+before you print a ticket, so that no number is ever printed twice.
 
-```stet
+```stet file=restart.stet
 import io
 import json { Json }
 import weighbridge/decimator/indicator { Indicator, Settings }
@@ -210,6 +214,12 @@ fn main() {
     if issued is some(ticket) { Console.print("{ticket}") }
   }
 }
+```
+
+The first run prints this, and each later one has the next number:
+
+```text output=restart.stet
+Ticket 1: gross 40000 kg, tare 0 kg, net 40000 kg
 ```
 
 - **Save after the zero key too.** Tracking can move the zero once in every window, so if your
@@ -419,6 +429,5 @@ Only tested:
   loads can be read.
 - A program that uses only the filter can prove that it doesn't panic. That's slow/caller_proofs.sh,
   which takes minutes, so run it by hand after changing a claim or a guard.
-- The example under "Weighing a lorry" prints that ticket in a project that adds this package, and
-  the one under "After a power cut" carries on from its file. That's slow/readme_example.sh, so run
-  it by hand after changing an example or an import.
+- Each example prints what's shown, in a project that adds this package. That's
+  slow/readme_example.sh, so run it by hand after changing an example or an import.

@@ -236,6 +236,8 @@ Ticket 1: gross 40000 kg, tare 0 kg, net 40000 kg
 
 A window lasts `window * ratio` bits. Start with about a second, which is 20 counts in the example.
 
+- **Make it more than 2 counts.** With a second made of 2, four of 167 tickets were more than a
+  division out, by up to 140 kg. With 3, 4, 5 or 10, none was.
 - **Make it longer than a whole bounce** of a lorry on its springs. Otherwise the top of a bounce
   looks steady, and the ticket takes it. The demo's lorries bounce every 0.55 s, and a window of
   0.1 s puts 32,320 kg on the ticket of one that weighs 31,985.
@@ -250,15 +252,16 @@ under several still loads, and raise the ratio or the stages until they stay wit
 division, both of each other and of the true load. Also keep the ratio high enough that 1,000 counts
 cover the window that you need.
 
-This is what the simulated sensor gives, with its usual noise, for loads up to 60 tonnes:
+These are the widest spreads seen from the simulated sensor, with its usual noise, over 601 loads of
+up to 60 tonnes that stood for ten seconds each. A longer watch may find more.
 
-| Stages | Ratio | A still load wanders by up to | For a division of 20 kg |
+| Stages | Ratio | A still load wandered by up to | For a division of 20 kg |
 |-|-|-|-|
-| 4 | 50,000 | 0.8 kg | Fine |
-| 4 | 10,000 | 1.8 kg | Fine |
-| 4 | 1,000 | 6.3 kg | Marginal |
-| 4 | 64 | 51 kg | Too coarse: the demo's lorries get no tickets |
-| 1 | 1,000 | 550 kg | Too coarse |
+| 4 | 50,000 | 0.9 kg | Fine |
+| 4 | 10,000 | 2.3 kg | Fine |
+| 4 | 1,000 | 7.9 kg | Marginal |
+| 4 | 64 | 108 kg | Too coarse: the demo's lorries get no tickets |
+| 1 | 1,000 | 553 kg | Too coarse |
 
 ### Limits
 

@@ -22,7 +22,8 @@
     unless I then zeroed it.
 12. A tare is never put on a ticket, or cleared, unless a load stood steady while it was in force.
     A steady 19 divisions during a visit is a load, whatever it's made of.
-13. Unless I press the zero key, a visit never ends within one division of the level that started it.
+13. Unless I press the zero key, a visit never ends within one division of the level that started
+    it.
 
 ## Other rules
 - At a ratio of 1 or 2 there's less droop than the taps correct, so a sway at a tenth of the reading

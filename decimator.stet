@@ -3,6 +3,18 @@
 //   bits -> integrators -> keep one in `ratio` -> combs -> droop correction -> weights
 //
 // Bits are packed eight to a byte, and each byte's highest bit comes first.
+//
+// The integrators are linear, even as they wrap, so they can take in many bits at once
+// (filter/registers.stet). Vectors work out what those bits add (filter/columns.stet), from about
+// 140 KB of constant tables. The ratio decides which of the loops in filter/ runs:
+//
+//   short_periods   64, 128 or 256: 8 or 16 periods at once, with the combs in vectors too
+//   medium_periods  another multiple of 8, from 72 to 1,024: a period at a time
+//   long_periods    a larger multiple of 8: up to 512 bytes at a time
+//   any_ratio       any other: 64 bits at a time from tables, or up to 512 bytes with vectors
+//
+// Each loop is compiled for each number of stages and kind of processor, which is why the first
+// build is slow. filter/model.stet is the slow version, and the lemmas are in filter/proofs/.
 
 pub module
 

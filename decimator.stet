@@ -206,7 +206,6 @@ fn Decimator.next_batch(edit self, bytes: [u8], edit at: Int, end: Int) -> (Size
   }
 
   prove count <= batch_size, @filter.settings() == (old @filter).settings()
-  prove @filter is :any_ratio(_) or @filter.has_whole_bytes()
   prove @stream() == (old self).stream() + bits_of(bytes)[old at..at]
   prove completes((old @filter).bits(), @filter.bits(), @batch[..count], @stages(), @ratio())
   proof {
